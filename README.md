@@ -1,0 +1,3 @@
+# splicer
+
+Checks an undersea cable's route position list, locates faults on it, and applies repairs to it.
