@@ -1,0 +1,103 @@
+// These two are 1,113 m apart.
+const west = "position,A,0,-66"
+const east = "position,B,0,-65.99"
+
+fn problems_in(lines: [Str]) -> List<Text> {
+  _ = read(lines.join("\n")) catch e {
+    return e.problems.map(problem => "{problem.line else 0}: {problem.message}")
+  }
+
+  []
+}
+
+test "route distance and cable length are kept apart" {
+  list = read("{west}\nsegment,1113,1150,DA\n{east}\nsegment,1100,1200\nposition,C,0.01,-65.99\n")
+  expect list.route_distance() == 2213 and list.cable_length() == 2350
+  expect list.positions.map(position => position.name) == ["A", "B", "C"]
+  expect list.segments[0].notes == ["DA"]
+}
+
+test "a spreadsheet's export is read" {
+  list = read(
+    "\u{feff}Position, A ,0.00000004, -66,\r\n,,,,\r\n\r\nSEGMENT, 1113 ,1150,,\r\n{east},\"x, y\"\r\n"
+  )
+  expect list.positions[0].name == "A" and list.cable_length() == 1150
+}
+
+test "records must alternate, from one position to another" {
+  segment = "segment,1113,1150"
+  expect problems_in([]) == ["0: expected at least two positions and a segment"]
+  expect problems_in([west]) == ["0: expected at least two positions and a segment"]
+  expect problems_in([west, "", east]) == ["3: a segment is missing before this position"]
+  expect problems_in([west, segment, segment, east])
+    == ["3: a position is missing before this segment"]
+  expect problems_in([segment, west, segment]) == [
+    "1: a position is missing before this segment",
+    "3: a position is missing after this segment",
+  ]
+  expect problems_in([west, "segmnet,1,1", east])
+    == [`2: expected "position" or "segment", not "segmnet"`]
+}
+
+test "every record that can't be read is reported" {
+  expect problems_in([
+    "position,A,91,0",
+    "segment,1.5,2",
+    "position,B,0,66W",
+    "segment,1,-2",
+    "position, ,0,0",
+    "segment,1",
+    "position,\"C\nD\",0,0",
+    "segment,1,1000000001",
+    "position,E,nan,0",
+  ])
+    == [
+      `1: latitude must be decimal degrees from -90 to 90, not "91"`,
+      `2: route distance must be a whole number of meters, not "1.5"`,
+      `3: longitude must be decimal degrees from -180 to 180, not "66W"`,
+      `4: cable length must be a whole number of meters, not "-2"`,
+      "5: a position needs a name, with no control characters",
+      `6: cable length must be a whole number of meters, not ""`,
+      "7: a position needs a name, with no control characters",
+      "9: a segment can't be longer than 1,000,000,000 m",
+      `10: latitude must be decimal degrees from -90 to 90, not "nan"`,
+    ]
+}
+
+test "a file must be CSV text" {
+  expect problems_in([west, "segment,\"1"]) == ["2: a quote isn't closed"]
+  expect read([0xff]) fails Invalid { .. }
+}
+
+test "a name is used once, in any case" {
+  expect problems_in([west, "segment,1113,1150", "position,a,0,-65.99"])
+    == ["3: the name a is already used on line 1"]
+}
+
+test "a segment has at least as much cable as route" {
+  expect problems_in([west, "segment,1113,1113", east]).is_empty()
+  expect problems_in([west, "segment,1113,1112", east])
+    == ["2: the cable length, 1112 m, is less than the route distance, 1113 m"]
+}
+
+test "a route distance is within 1% plus 20 m of the chart's" {
+  expect problems_in([west, "segment,{each(1082, 1144)},2000", east]).is_empty()
+  wrong = each(1081, 1145)
+  expect problems_in([west, "segment,{wrong},2000", east])
+    == ["2: the route distance is {wrong} m, but A and B are 1113 m apart"]
+}
+
+test "an empty route distance comes from the chart" {
+  expect read("{west}\nsegment,,1150\n{east}").route_distance() == 1113
+  expect read("{west}\nsegment,,1082\n{east}").route_distance() == 1082
+  expect problems_in([west, "segment,,1081", east])
+    == ["2: the cable length is 1081 m, but A and B are 1113 m apart"]
+}
+
+test "a damaged list is read or refused, and never panics" (at: u16, byte: u8?) {
+  var bytes =
+    copy "{west},\"a, b\"\nsegment,1113,1150,DA\n{east}\nsegment,,9\nposition,C,0,-65.99\n".bytes
+  index = Int(at) % bytes.size
+  if byte is some(value) { bytes[index] = value } else { bytes.truncate(index) }
+  _ = read(bytes) catch e { expect not e.problems.is_empty() }
+}

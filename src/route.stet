@@ -1,0 +1,56 @@
+// A cable as its list describes it: positions on the seabed, and the segments between them.
+import unicode
+import ./earth { Place }
+
+// This is 25 times round the earth. It's only here so that lengths add up without overflow.
+pub const max_segment_meters = 1_000_000_000
+
+// A length of cable, including its slack.
+pub type CableMeters = Int where 0 <= it <= max_segment_meters
+
+// A distance over the chart. It's a distinct type, so that it can't be used as a length of cable.
+pub type RouteMeters = distinct Int where 0 <= it <= 1_000_000_000
+
+pub data Position {
+  name: Text,
+  place: Place,
+  // The record as it was read. It's written back as it is, so that no coordinate is ever rounded.
+  cells: List<Text>,
+}
+
+// Two positions have the same name if they have the same key.
+pub fn Position.key(self) -> Text { unicode.name_key(@name) }
+
+pub data Segment { route: RouteMeters, cable: CableMeters, notes: List<Text> }
+  where Int(route) <= cable
+
+// Segment i runs from position i to position i + 1. The first and last positions are the shores.
+pub data Route { positions: List<Position>, segments: List<Segment> }
+  where segments.size >= 1 and positions.size == segments.size + 1
+
+// The exact length of the cable in some segments, for claims.
+pub spec fn cable_in(segments: [Segment]) -> Int { segments.sum(segment => segment.cable) }
+
+pub fn Route.cable_length(self) -> Int {
+  claim result == cable_in(@segments)
+
+  @segments.sum(segment => segment.cable)
+}
+
+pub fn Route.route_distance(self) -> Int { @segments.sum(segment => Int(segment.route)) }
+
+// Surveys differ in their model of the earth and round their coordinates, so a route distance may
+// be off by 1% plus 20 m from the distance that we chart between its ends.
+pub fn agrees_with_chart(route: RouteMeters, charted: Int) -> Bool {
+  (Int(route) - charted).abs() <= charted / 100 + 20
+}
+
+// Returns a segment whose route distance comes from the chart, or none if its cable can't reach. If
+// the cable only reaches within the chart's tolerance, it's taken to lie straight, with no slack.
+pub fn charted_segment(from: Place, to: Place, cable: CableMeters, notes: [Text]) -> Segment? {
+  claim if result is some(segment) { segment.cable == cable and segment.notes == notes }
+
+  charted = earth.distance(from, to)
+  route = RouteMeters(min(charted, cable))
+  if agrees_with_chart(route, charted) { Segment { route, cable, notes: copy notes } } else { none }
+}
