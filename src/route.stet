@@ -54,3 +54,58 @@ pub fn charted_segment(from: Place, to: Place, cable: CableMeters, notes: [Text]
   route = RouteMeters(min(charted, cable))
   if agrees_with_chart(route, charted) { Segment { route, cable, notes: copy notes } } else { none }
 }
+
+pub type Shore = first | last
+
+pub fn Route.shore(self, shore: Shore) -> read Position {
+  match shore {
+    :first => @positions[0]
+    :last => @positions[@segments.size]
+  }
+}
+
+pub fn Route.shore_named(self, name: Str) -> Shore? {
+  key = unicode.name_key(name)
+  if @shore(:first).key() == key {
+    :first
+  } else if @shore(:last).key() == key {
+    :last
+  } else {
+    none
+  }
+}
+
+// A point on the cable, `offset` meters of cable after the start of a segment.
+pub data Spot { segment: Size, offset: CableMeters }
+
+pub spec fn is_on(list: Route, spot: Spot) -> Bool {
+  spot.segment < list.segments.size and spot.offset <= list.segments[spot.segment].cable
+}
+
+// The cable that a test set on this shore would measure to the spot.
+pub spec fn cable_to(list: Route, shore: Shore, spot: Spot) -> Int {
+  require is_on(list, spot)
+
+  match shore {
+    :first => cable_in(list.segments[..spot.segment]) + spot.offset
+    :last => cable_in(list.segments[spot.segment..]) - spot.offset
+  }
+}
+
+// Returns the spot at this length of cable from the first shore. Where segments meet, it's the end
+// of the earliest one.
+pub fn Route.earliest_spot(self, distance: Size) -> Spot {
+  proved require distance <= cable_in(@segments)
+  claim is_on(self, result) and cable_to(self, :first, result) == distance
+  claim result.offset > 0 or result.segment == 0
+
+  var left = distance
+  for index, segment in @segments {
+    invariant left == distance - cable_in(@segments[..index]) and (left > 0 or index == 0)
+
+    if left <= segment.cable { return Spot { segment: index, offset: left } }
+    left -= segment.cable
+  }
+
+  panic("the distance is within the cable")
+}
