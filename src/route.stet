@@ -109,3 +109,18 @@ pub fn Route.earliest_spot(self, distance: Size) -> Spot {
 
   panic("the distance is within the cable")
 }
+
+// Like `earliest_spot`, but where segments meet, it's the start of the latest one.
+pub fn Route.latest_spot(self, distance: Size) -> Spot {
+  proved require distance <= cable_in(@segments)
+  claim is_on(self, result) and cable_to(self, :first, result) == distance
+  claim result.offset < @segments[result.segment].cable or result.segment == @segments.size - 1
+
+  var spot = @earliest_spot(distance)
+  while spot.offset == @segments[spot.segment].cable and spot.segment < @segments.size - 1 {
+    invariant is_on(self, spot) and cable_to(self, :first, spot) == distance
+    spot = Spot { segment: spot.segment + 1, offset: 0 }
+  }
+
+  spot
+}

@@ -1,0 +1,117 @@
+// Cuts a stretch out of a cable, and puts a repair's joints and new cable in its place.
+import ./route { CableMeters, Position, Route, Segment, Shore, cable_in }
+
+// The stretch that's cut out, in meters of the old cable from one shore.
+pub data Cut { shore: Shore, start: Size, end: Size } where start <= end
+
+// `laid` runs from the joint at the cut's start to the joint at its end.
+pub data Repair { cut: Cut, laid: Route }
+
+// `removed` has the positions that were in the cut, or exactly at either end of it.
+pub data Spliced { revised: Route, removed: List<Position> }
+
+pub type Refusal =
+  | past_the_shore
+  | name_in_use(Text)
+  | out_of_reach(kept: Position, joint: Position, cable: CableMeters)
+
+// The length of old cable that's left between this shore and the cut.
+spec fn cable_left(list: Route, cut: Cut, shore: Shore) -> Int {
+  if shore == cut.shore { cut.start } else { cable_in(list.segments) - cut.end }
+}
+
+// The first shore, and each position less than `reach` from it, is as it was. So is each segment on
+// the way there.
+spec fn keeps_first(list: Route, revised: Route, reach: Int) -> Bool {
+  every count in 0..list.positions.size {
+    if count == 0 or cable_in(list.segments[..count]) < reach {
+      count < revised.positions.size
+        and revised.positions[count] == list.positions[count]
+        and revised.segments[..count] == list.segments[..count]
+    }
+  }
+}
+
+// The same, from the last shore.
+spec fn keeps_last(list: Route, revised: Route, reach: Int) -> Bool {
+  every index in 0..list.positions.size {
+    shifted = index + revised.positions.size - list.positions.size
+    if index == list.segments.size or cable_in(list.segments[index..]) < reach {
+      shifted >= 0
+        and revised.positions[shifted] == list.positions[index]
+        and revised.segments[shifted..] == list.segments[index..]
+    }
+  }
+}
+
+pub fn apply(list: Route, repair: Repair) -> Spliced {
+  claim if succeeds {
+    cable_in(result.revised.segments)
+      == cable_in(list.segments)
+        - (repair.cut.end - repair.cut.start)
+        + cable_in(repair.laid.segments)
+  }
+
+  claim if succeeds {
+    keeps_first(list, result.revised, cable_left(list, repair.cut, :first))
+  }
+
+  claim if succeeds {
+    keeps_last(list, result.revised, cable_left(list, repair.cut, :last))
+  }
+
+  (cut, laid, length) = (repair.cut, repair.laid, list.cable_length())
+  if cut.end > length { fail Refusal.past_the_shore }
+  if name_in_use(list, laid) is some(name) { fail Refusal.name_in_use(name) }
+
+  match cut.shore {
+    :first => replace_stretch(list, cut.start, cut.end, laid)
+    :last => replace_stretch(list, length - cut.end, length - cut.start, reversed(laid))
+  }
+}
+
+// A repair can't even reuse the name of a position that it removes. That's what stops the same
+// repair from being applied to the list that it produced.
+fn name_in_use(list: Route, laid: Route) -> Text? {
+  used = Set.of(list.positions.map(position => position.key()))
+  laid.positions.first_where(position => used.has(position.key()))?.name
+}
+
+fn reversed(laid: Route) -> Route {
+  Route { positions: laid.positions.reversed(), segments: laid.segments.reversed() }
+}
+
+// Here `start`, `end` and the order of `laid` all go from the first shore.
+fn replace_stretch(list: Route, start: Size, end: Size, laid: Route) -> Spliced {
+  proved require start <= end <= cable_in(list.segments)
+
+  (near, far) = (list.earliest_spot(start), list.latest_spot(end))
+  (near_segment, far_segment) = (list.segments[near.segment], list.segments[far.segment])
+  near_stub = stub(list.positions[near.segment], laid.shore(:first), near.offset, near_segment)
+  far_stub = stub(
+    list.positions[far.segment + 1],
+    laid.shore(:last),
+    far_segment.cable - far.offset,
+    far_segment,
+  )
+
+  revised = Route {
+    positions: list.positions[..near.segment + 1]
+      + laid.positions
+      + list.positions[far.segment + 1..],
+    segments: list.segments[..near.segment]
+      + [near_stub]
+      + laid.segments
+      + [far_stub]
+      + list.segments[far.segment + 1..],
+  }
+
+  Spliced { revised, removed: copy list.positions[near.segment + 1..far.segment + 1] }
+}
+
+// Returns what's left of a segment that was cut. The ship lifts the cut end and lays it down at the
+// joint, so the cable keeps its length, but its route distance has to be charted again.
+fn stub(kept: Position, joint: Position, cable: CableMeters, original: Segment) -> Segment {
+  route.charted_segment(kept.place, joint.place, cable, original.notes)
+    else fail Refusal.out_of_reach(kept, joint, cable)
+}
