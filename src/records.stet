@@ -36,6 +36,8 @@ pub fn Record.kind(self) -> Text { @cell(0).lower_ascii() }
 pub fn Record.problem(self, message: Str) -> Problem { Problem { line: @line, message } }
 
 pub fn Record.meters(self, index: Int, what: Str) -> Int {
+  claim if succeeds { result >= 0 }
+
   @cell(index).parse_digits(10)
     else fail @problem("{what} must be a whole number of meters, not \"{@cell(index)}\"")
 }

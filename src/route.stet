@@ -94,8 +94,8 @@ pub spec fn cable_to(list: Route, shore: Shore, spot: Spot) -> Int {
 
 // Returns the spot at this length of cable from the first shore. Where segments meet, it's the end
 // of the earliest one.
-pub fn Route.earliest_spot(self, distance: Size) -> Spot {
-  proved require distance <= cable_in(@segments)
+pub fn Route.earliest_spot(self, distance: Int) -> Spot {
+  proved require 0 <= distance <= cable_in(@segments)
   claim is_on(self, result) and cable_to(self, :first, result) == distance
   claim result.offset > 0 or result.segment == 0
 
@@ -111,14 +111,15 @@ pub fn Route.earliest_spot(self, distance: Size) -> Spot {
 }
 
 // Like `earliest_spot`, but where segments meet, it's the start of the latest one.
-pub fn Route.latest_spot(self, distance: Size) -> Spot {
-  proved require distance <= cable_in(@segments)
+pub fn Route.latest_spot(self, distance: Int) -> Spot {
+  proved require 0 <= distance <= cable_in(@segments)
   claim is_on(self, result) and cable_to(self, :first, result) == distance
   claim result.offset < @segments[result.segment].cable or result.segment == @segments.size - 1
 
   var spot = @earliest_spot(distance)
   while spot.offset == @segments[spot.segment].cable and spot.segment < @segments.size - 1 {
     invariant is_on(self, spot) and cable_to(self, :first, spot) == distance
+
     spot = Spot { segment: spot.segment + 1, offset: 0 }
   }
 

@@ -2,7 +2,7 @@
 import ./route { CableMeters, Position, Route, Segment, Shore, cable_in }
 
 // The stretch that's cut out, in meters of the old cable from one shore.
-pub data Cut { shore: Shore, start: Size, end: Size } where start <= end
+pub data Cut { shore: Shore, start: Int, end: Int } where 0 <= start <= end
 
 // `laid` runs from the joint at the cut's start to the joint at its end.
 pub data Repair { cut: Cut, laid: Route }
@@ -82,8 +82,8 @@ fn reversed(laid: Route) -> Route {
 }
 
 // Here `start`, `end` and the order of `laid` all go from the first shore.
-fn replace_stretch(list: Route, start: Size, end: Size, laid: Route) -> Spliced {
-  proved require start <= end <= cable_in(list.segments)
+fn replace_stretch(list: Route, start: Int, end: Int, laid: Route) -> Spliced {
+  proved require 0 <= start <= end <= cable_in(list.segments)
 
   (near, far) = (list.earliest_spot(start), list.latest_spot(end))
   (near_segment, far_segment) = (list.segments[near.segment], list.segments[far.segment])

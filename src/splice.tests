@@ -28,7 +28,7 @@ fn outline(list: Route) -> Text {
   text
 }
 
-fn after_cut(shore: Shore, start: Size, end: Size) -> Text {
+fn after_cut(shore: Shore, start: Int, end: Int) -> Text {
   list = three_segments()
   outline(apply(list, repair_of(list, Cut { shore, start, end }, 50)).revised)
 }

@@ -1,0 +1,33 @@
+// Reads a repair: a cut record, and then the joints and new cable in the same form as a list.
+import ./list_file
+import ./records { Invalid, Problem, Record }
+import ./report
+import ./route { Route }
+import ./splice { Cut, Repair }
+
+const cut_form = "cut,SHORE,START,END"
+
+// `list` is the cable that's being repaired, which gives the shores their names.
+pub fn read(bytes: [u8], list: Route) -> Repair {
+  rows = records.read(bytes)
+  first = rows.first() else fail records.invalid(none, "a repair must begin with {cut_form}")
+  cut = read_cut(first, list) catch problem { fail Invalid { problems: [problem] } }
+  Repair { cut, laid: list_file.from_records(rows[1..]) }
+}
+
+fn read_cut(row: Record, list: Route) -> Cut {
+  if row.kind() != "cut" { fail row.problem("a repair must begin with {cut_form}") }
+
+  // Otherwise "12,300" would be read as a cut from 12 m to 300 m.
+  if row.cells.size > 4 and not row.cells[4..].all(cell => cell.is_blank()) {
+    fail row.problem("expected only {cut_form}, with no commas in the numbers")
+  }
+
+  shore = list.shore_named(row.cell(1)) else fail row.problem(report.not_a_shore(list, row.cell(1)))
+  (start, end) = (row.meters(2, "the cut's start"), row.meters(3, "the cut's end"))
+  if start > end {
+    fail row.problem("the cut starts at {start} m, which is after its end, {end} m")
+  }
+
+  Cut { shore, start, end }
+}

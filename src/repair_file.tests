@@ -1,0 +1,43 @@
+import ./samples { Stretch, list_of }
+
+const joints = "position,X,0,0\nsegment,,200\nposition,Y,0,0.001\n"
+
+fn repair_from(text: Str) -> Repair { read(text, list_of([Stretch { steps: 3, slack: 3 }])) }
+
+fn problem_in(text: Str) -> Text {
+  _ = repair_from(text) catch e {
+    return "{e.problems[0].line else 0}: {e.problems[0].message}"
+  }
+
+  "none"
+}
+
+test "a repair is a cut and a short list" {
+  repair = repair_from("cut,P0,10,20\n{joints}")
+  expect repair.cut == Cut { shore: :first, start: 10, end: 20 }
+  expect repair.laid.cable_length() == 200
+  expect repair_from("Cut, p1 ,7,7,,\n{joints}").cut == Cut { shore: :last, start: 7, end: 7 }
+}
+
+test "a mistake in the cut is refused" {
+  expect problem_in("") == "0: a repair must begin with cut,SHORE,START,END"
+  expect problem_in(joints) == "1: a repair must begin with cut,SHORE,START,END"
+  expect problem_in("cut,P0,12,300,12,900\n{joints}")
+    == "1: expected only cut,SHORE,START,END, with no commas in the numbers"
+  expect problem_in("cut,X,1,2\n{joints}")
+    == `1: "X" isn't a shore of this cable, which runs from P0 to P1`
+  expect problem_in("cut,P0,-1,2\n{joints}")
+    == `1: the cut's start must be a whole number of meters, not "-1"`
+  expect problem_in("cut,P0,1\n{joints}")
+    == `1: the cut's end must be a whole number of meters, not ""`
+  expect problem_in("cut,P0,2,1\n{joints}")
+    == "1: the cut starts at 2 m, which is after its end, 1 m"
+}
+
+test "the joints and new cable are checked as a list is" {
+  expect problem_in("cut,P0,1,2\n") == "0: expected at least two positions and a segment"
+  expect problem_in("cut,P0,1,2\nposition,X,0,0\nsegment,111,110\nposition,Y,0,0.001\n")
+    == "3: the cable length, 110 m, is less than the route distance, 111 m"
+  expect problem_in("cut,P0,1,2\n{joints}cut,P0,3,4\n{joints}")
+    == `5: expected "position" or "segment", not "cut"`
+}
