@@ -1,4 +1,5 @@
-// Reads and checks a route position list. README.md describes the format.
+// Reads, checks and writes a route position list. README.md describes the format.
+import csv
 import ./earth { Degrees, Latitude, Longitude, Place }
 import ./records { Invalid, Problem, Record }
 import ./route { CableMeters, Position, Route, RouteMeters, Segment }
@@ -7,6 +8,18 @@ import ./route { CableMeters, Position, Route, RouteMeters, Segment }
 data StatedSegment { route: RouteMeters?, cable: CableMeters, notes: List<Text> }
 
 pub fn read(bytes: [u8]) -> Route { from_records(records.read(bytes)) }
+
+pub fn write(list: Route) -> Text {
+  var writer = csv.Writer.for_programs(',', line_ending: :lf)
+  writer.write_row(list.positions[0].cells)
+  for index, segment in list.segments {
+    cells: List<Text> = ["segment", "{segment.route}", "{segment.cable}"]
+    writer.write_row(cells + segment.notes)
+    writer.write_row(list.positions[index + 1].cells)
+  }
+
+  writer.take_text()
+}
 
 // Each stage reports all that it finds, and runs only if the one before it found nothing.
 pub fn from_records(rows: [Record]) -> Route {

@@ -101,3 +101,15 @@ test "a damaged list is read or refused, and never panics" (at: u16, byte: u8?) 
   if byte is some(value) { bytes[index] = value } else { bytes.truncate(index) }
   _ = read(bytes) catch e { expect not e.problems.is_empty() }
 }
+
+test "a list is written as it was read, with its coordinates' digits and its notes" {
+  text =
+    "position,\"A, west\",0.000000041,-66.00,\"a \"\"b\"\"\"\nsegment,1113,1150,DA,,x\n{east}\n"
+  expect write(read(text)) == text
+}
+
+test "any notes survive being written" (notes: List<Text>) {
+  var list = read("{west}\nsegment,1113,1150\n{east}")
+  list.segments[0].notes = notes
+  expect read(write(list)) == list
+}

@@ -5,33 +5,42 @@ import system
 import ./fault
 import ./list_file
 import ./records
+import ./repair_file
 import ./report
 import ./route { Route }
+import ./splice
 
 // Checks and repairs an undersea cable's route position list. All lengths are in whole meters.
 type Command =
   | check(list: cli.File)  // check a list, and print its totals
   // estimate where a fault is, from its distance along the cable
   | locate(list: cli.File, meters: Int, Locate)
+  | splice(list: cli.File, repair: cli.File, Splice)  // apply a repair, and write the revised list
+
+data Splice {
+  out: cli.File?,  // where to save the revised list, which is otherwise printed
+}
 
 data Locate {
   from: Text,  // the shore that it was measured from: the name of the list's first or last position
 }
 
 Command is cli.Cli
+Splice is cli.Cli { out as "-o --out FILE" }
 Locate is cli.Cli { from as "--from SHORE" }
 
 type Failure =
   | invalid(file: Text, problems: List<records.Problem>)
   | refused(Text)
   | unreadable(Text)
+  | unwritten(Text)
 
-fn read_file(file: cli.File) -> List<u8> {
+fn read_bytes(file: cli.File) -> List<u8> {
   io.reader(file.path()).read_all() catch e { fail Failure.unreadable(e.unquoted()) }
 }
 
 fn read_list(file: cli.File) -> Route {
-  list_file.read(read_file(file)) catch records.Invalid(e) {
+  list_file.read(read_bytes(file)) catch records.Invalid(e) {
     fail Failure.invalid(file.text(), e.problems)
   }
 }
@@ -44,10 +53,36 @@ fn locate(list: Route, shore_name: Str, distance: Int) {
   Console.print(report.estimate(list, shore, distance, found))
 }
 
+fn apply_repair(list_source: cli.File, repair_source: cli.File, out: Path?) {
+  list = read_list(list_source)
+  repair = repair_file.read(read_bytes(repair_source), list) catch records.Invalid(e) {
+    fail Failure.invalid(repair_source.text(), e.problems)
+  }
+
+  spliced = splice.apply(list, repair) catch reason {
+    fail Failure.refused(report.refusal(list, repair, reason))
+  }
+
+  {
+    if out is some(path)
+        and (io.is_same_file(path, list_source.path())
+          or io.is_same_file(path, repair_source.path())) {
+      fail Failure.unwritten("--out is one of the inputs, which are never overwritten")
+    }
+
+    io.save_or_print(out, add => add(list_file.write(spliced.revised)))
+  } catch io.Error(e) {
+    fail Failure.unwritten(e.unquoted())
+  }
+
+  io.print_error(report.changes(list, repair, spliced))
+}
+
 fn run(command: Command) {
   match command {
     :check(list) => Console.print(report.summary(read_list(list)))
     :locate(list, meters, options) => locate(read_list(list), options.from, meters)
+    :splice(list, repair, options) => apply_repair(list, repair, options.out?.path())
   }
 }
 
@@ -67,6 +102,10 @@ fn explain(failure: Failure) -> u8 {
     :refused(message) => {
       complain(message)
       1
+    }
+    :unwritten(message) => {
+      complain(message)
+      3
     }
     :unreadable(message) => {
       complain(message)

@@ -1,10 +1,18 @@
 // These tests run the real main on a simulated machine.
-import server/scenarios { CommandResult, run_command, write_file }
+import server/scenarios {
+  CommandResult, check_all_or_nothing, check_concurrent, read_file, run_command, write_file,
+}
 
 const cable: [u8] = embed "../examples/cable.csv"
+const repair: [u8] = embed "../examples/repair.csv"
 
 fn with_tool(scene: fn()) {
-  scenarios.run(main, autostart: false, files: [("cable.csv", cable)], scene)
+  scenarios.run(
+    main,
+    autostart: false,
+    files: [("cable.csv", cable), ("repair.csv", repair)],
+    scene,
+  )
 }
 
 fn printed(lines: [Str]) -> CommandResult { CommandResult { stdout: "{lines.join("\n")}\n" } }
@@ -85,5 +93,124 @@ test "locate needs a shore, and a distance on the cable" with scenarios {
 
     expect run_command("locate cable.csv 5").exit_code == 2
     expect run_command("locate cable.csv 5.5 --from 'St Croix'").exit_code == 2
+  })
+}
+
+// The cut leaves 31800 - 18940 m after AC2, and 45620 - 32800 m before J1. The stubs' route
+// distances were worked out separately, by Vincenty's formula.
+const revised = """
+  position,St Thomas,18.3420,-64.9780,beach manhole
+  segment,5894,5920,double armor
+  position,AC1,18.2900,-64.9900,alter course
+  segment,12889,13020,single armor
+  position,AC2,18.1800,-64.9500,shelf edge
+  segment,12359,12860,lightweight
+  position,RJ1,18.0692,-64.9355,initial joint
+  segment,1974,2300,spare lightweight
+  position,RB1,18.0670,-64.9170,crown of the bight
+  segment,1978,2300,spare lightweight
+  position,RJ2,18.0605,-64.9344,final joint
+  segment,12325,12820,lightweight
+  position,J1,17.9500,-64.9200,factory joint
+  segment,18845,19790,lightweight
+  position,AC3,17.7800,-64.9300,alter course
+  segment,5590,5700,double armor
+  position,St Croix,17.7450,-64.8920,beach manhole
+
+  """
+
+const changes = """
+  cable length: 71110 m - 1000 m removed + 4600 m inserted = 74710 m
+  route distance: was 68872 m, now 71854 m
+  positions removed: none
+  positions inserted: RJ1, RB1, RJ2
+
+  """
+
+test "splice prints or saves the revised list, and says what changed" with scenarios {
+  with_tool(() => {
+    expect run_command("splice cable.csv repair.csv")
+      == CommandResult { stdout: revised, stderr: changes }
+    expect run_command("splice cable.csv repair.csv -o new.csv")
+      == CommandResult { stderr: changes }
+    expect read_file("new.csv") == revised
+  })
+}
+
+test "a fault beyond a repair is still at the same place, measured from its own shore"
+    with scenarios {
+  with_tool(() => {
+    write_file("new.csv", revised)
+    for fault in ["10000 --from 'St Thomas'", "10000 --from 'St Croix'"] {
+      expect run_command("locate new.csv {fault}").stdout.lines()[0]
+        == run_command("locate cable.csv {fault}").stdout.lines()[0]
+    }
+  })
+}
+
+test "a refused repair writes nothing" with scenarios {
+  with_tool(() => {
+    write_file("new.csv", revised)
+    expect run_command("splice new.csv repair.csv -o out")
+      == refused(1, ["the list already has a position named RJ1. Has this repair been applied?"])
+
+    text = repair.utf8_lossy()
+    write_file("far.csv", text.replace("32800", "9223372036854775807"))
+    expect run_command("splice cable.csv far.csv -o out")
+      == refused(1, ["9223372036854775807 m is off the cable, which is 71110 m long"])
+    write_file("short.csv", text.replace("31800", "30800"))
+    expect run_command("splice cable.csv short.csv -o out")
+      == refused(1, ["RJ1 is 12359 m from AC2, but the cut leaves 11860 m of cable between them"])
+    expect run_command("splice cable.csv cable.csv -o out")
+      == refused(1, ["cable.csv:1: a repair must begin with cut,SHORE,START,END"])
+    expect read_file("out") is none
+  })
+}
+
+test "a repair that adds no cable is applied with a warning" with scenarios {
+  with_tool(() => {
+    joints = "position,X,17.9590,-64.9212\nsegment,,2100\nposition,Y,17.9410,-64.9205\n"
+    write_file("even.csv", "cut,St Thomas,44570,46670\n{joints}")
+    result = run_command("splice cable.csv even.csv")
+    expect result.exit_code == 0
+    expect result.stderr.lines()[2..] == [
+      "positions removed: J1",
+      "positions inserted: X, Y",
+      "warning: this repair adds no cable, so check its lengths",
+    ]
+  })
+}
+
+test "an input is never overwritten" with scenarios {
+  with_tool(() => {
+    for out in ["cable.csv", "./cable.csv", "repair.csv"] {
+      expect run_command("splice cable.csv repair.csv -o {out}")
+        == refused(3, ["--out is one of the inputs, which are never overwritten"])
+    }
+
+    expect read_file("cable.csv") == cable.utf8_lossy()
+      and read_file("repair.csv") == repair.utf8_lossy()
+  })
+}
+
+test "a list that can't be saved exits with 3" with scenarios {
+  with_tool(() => {
+    expect run_command("splice cable.csv repair.csv -o nowhere/new.csv")
+      == refused(3, ["nowhere/new.csv: no such file or folder"])
+  })
+}
+
+test "whatever fails, the revised list is saved whole or not at all" with scenarios {
+  with_tool(() => {
+    write_file("new.csv", cable)
+    check_all_or_nothing("splice cable.csv repair.csv -o new.csv")
+  })
+}
+
+test "a list can be read or saved while another run saves it" with scenarios {
+  other = each("check new.csv", "splice cable.csv repair.csv -o new.csv")
+  with_tool(() => {
+    write_file("new.csv", cable)
+    check_concurrent("splice cable.csv repair.csv -o new.csv", other)
   })
 }

@@ -1,6 +1,8 @@
 // The text that the commands print for people.
+import ./earth
 import ./fault { Estimate }
-import ./route { Route, Shore }
+import ./route { Position, Route, Shore }
+import ./splice { Refusal, Repair, Spliced }
 
 pub fn summary(list: Route) -> Text {
   (first, last) = (list.shore(:first), list.shore(:last))
@@ -37,4 +39,36 @@ pub fn estimate(list: Route, shore: Shore, distance: Int, found: Estimate) -> Te
     cable length: {distance} m from {near.name}, {list.cable_length() - distance} m from {far.name}
     route distance: {fault.route_distance_to(list, shore, spot)} m from {near.name}
     """
+}
+
+pub fn refusal(list: Route, repair: Repair, reason: Refusal) -> Text {
+  match reason {
+    :past_the_shore => off_the_cable(list, repair.cut.end)
+    :name_in_use(name) =>
+      "the list already has a position named {name}. Has this repair been applied?"
+    :out_of_reach(kept, joint, cable) => {
+      apart = earth.distance(kept.place, joint.place)
+      "{joint.name} is {apart} m from {kept.name}, but the cut leaves {cable} m of cable between them"
+    }
+  }
+}
+
+pub fn changes(list: Route, repair: Repair, spliced: Spliced) -> Text {
+  (removed, inserted) = (repair.cut.end - repair.cut.start, repair.laid.cable_length())
+  revised = spliced.revised
+  var text = """
+    cable length: {list.cable_length()} m - {removed} m removed + {inserted} m inserted = {revised.cable_length()} m
+    route distance: was {list.route_distance()} m, now {revised.route_distance()} m
+    positions removed: {names(spliced.removed)}
+    positions inserted: {names(repair.laid.positions)}
+    """
+  if inserted <= removed {
+    text.add("\nwarning: this repair adds no cable, so check its lengths")
+  }
+
+  text
+}
+
+fn names(positions: [Position]) -> Text {
+  if positions.is_empty() { "none" } else { positions.map(position => position.name).join(", ") }
 }

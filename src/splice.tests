@@ -1,4 +1,3 @@
-import ./earth { Place }
 import ./fault
 import ./list_file
 import ./samples { Few, Stretch, list_of }
@@ -147,5 +146,6 @@ test "matches cutting the cable a meter at a time" (
   spliced = apply(list, repair)
   expect unrolled(spliced.revised) == expected
   expect spliced.removed.map(position => "at {position.name}") == lost
+  expect list_file.read(list_file.write(spliced.revised)) == spliced.revised
   expect apply(spliced.revised, repair) fails :name_in_use("X")
 }
