@@ -44,7 +44,20 @@ spec fn keeps_last(list: Route, revised: Route, reach: Int) -> Bool {
   }
 }
 
+// A list that still ends with everything from position `kept` on keeps all that's within `reach`.
+proof fn same_tail(list: Route, revised: Route, kept: Int, reach: Int) {
+  spec shifted = kept + revised.positions.size - list.positions.size
+
+  require 1 <= kept <= list.segments.size and shifted >= 0
+  require revised.positions[shifted..] == list.positions[kept..]
+  require revised.segments[shifted..] == list.segments[kept..]
+  require cable_in(list.segments[kept - 1..]) >= reach
+
+  claim keeps_last(list, revised, reach)
+}
+
 pub fn apply(list: Route, repair: Repair) -> Spliced {
+  // The new length is the old one, minus what was removed, plus what was inserted.
   claim if succeeds {
     cable_in(result.revised.segments)
       == cable_in(list.segments)
@@ -52,12 +65,21 @@ pub fn apply(list: Route, repair: Repair) -> Spliced {
         + cable_in(repair.laid.segments)
   }
 
+  // Positions outside the repair don't move, on the chart or along the cable from their own shore.
   claim if succeeds {
     keeps_first(list, result.revised, cable_left(list, repair.cut, :first))
   }
 
   claim if succeeds {
     keeps_last(list, result.revised, cable_left(list, repair.cut, :last))
+  }
+
+  // Every joint goes in, and none was there before. So a repair can't be applied to its own result.
+  claim if succeeds {
+    every joint in repair.laid.positions {
+      result.revised.positions.has(joint)
+        and every position in list.positions { position.key() != joint.key() }
+    }
   }
 
   (cut, laid, length) = (repair.cut, repair.laid, list.cable_length())
@@ -84,6 +106,9 @@ fn reversed(laid: Route) -> Route {
 // Here `start`, `end` and the order of `laid` all go from the first shore.
 fn replace_stretch(list: Route, start: Int, end: Int, laid: Route) -> Spliced {
   proved require 0 <= start <= end <= cable_in(list.segments)
+  claim if succeeds {
+    keeps_last(list, result.revised, cable_in(list.segments) - end)
+  }
 
   (near, far) = (list.earliest_spot(start), list.latest_spot(end))
   (near_segment, far_segment) = (list.segments[near.segment], list.segments[far.segment])
@@ -106,6 +131,7 @@ fn replace_stretch(list: Route, start: Int, end: Int, laid: Route) -> Spliced {
       + list.segments[far.segment + 1..],
   }
 
+  proof same_tail(list, revised, far.segment + 1, cable_in(list.segments) - end)
   Spliced { revised, removed: copy list.positions[near.segment + 1..far.segment + 1] }
 }
 
