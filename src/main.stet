@@ -12,10 +12,12 @@ import ./splice
 
 // Checks and repairs an undersea cable's route position list. All lengths are in whole meters.
 type Command =
-  | check(list: cli.File)  // check a list, and print its totals
+  // check a list, and print its totals
+  | check(list: cli.File)
   // estimate where a fault is, from its distance along the cable
   | locate(list: cli.File, meters: Int, Locate)
-  | splice(list: cli.File, repair: cli.File, Splice)  // apply a repair, and write the revised list
+  // apply a repair, and write the revised list
+  | splice(list: cli.File, repair: cli.File, Splice)
 
 data Splice {
   out: cli.File?,  // where to save the revised list, which is otherwise printed
@@ -53,6 +55,14 @@ fn locate(list: Route, shore_name: Str, distance: Int) {
   Console.print(report.estimate(list, shore, distance, found))
 }
 
+fn write_list(list: Route, out: Path?, inputs: [cli.File]) {
+  if out is some(path) and inputs.any(input => io.is_same_file(path, input.path())) {
+    fail Failure.unwritten("--out is one of the inputs, which are never overwritten")
+  }
+
+  io.save_or_print(out, add => add(list_file.write(list)))
+}
+
 fn apply_repair(list_source: cli.File, repair_source: cli.File, out: Path?) {
   list = read_list(list_source)
   repair = repair_file.read(read_bytes(repair_source), list) catch records.Invalid(e) {
@@ -63,15 +73,7 @@ fn apply_repair(list_source: cli.File, repair_source: cli.File, out: Path?) {
     fail Failure.refused(report.refusal(list, repair, reason))
   }
 
-  {
-    if out is some(path)
-        and (io.is_same_file(path, list_source.path())
-          or io.is_same_file(path, repair_source.path())) {
-      fail Failure.unwritten("--out is one of the inputs, which are never overwritten")
-    }
-
-    io.save_or_print(out, add => add(list_file.write(spliced.revised)))
-  } catch io.Error(e) {
+  write_list(spliced.revised, out, [list_source, repair_source]) catch io.Error(e) {
     fail Failure.unwritten(e.unquoted())
   }
 
