@@ -1,0 +1,47 @@
+#!/bin/sh
+# Runs the built program, $PROGRAM, on real files and pipes, and on a very long list.
+set -eu
+
+# 200,000 segments along the equator, each with 111 m of route and 115 m of cable.
+awk 'BEGIN {
+  print "position,P0,0,-100.000"
+  for (i = 1; i <= 200000; i++) printf "segment,111,115,LW\nposition,P%d,0,%.3f\n", i, i / 1000 - 100
+}' > long.csv
+
+"$PROGRAM" check long.csv > out
+grep -qx 'cable length: 23000000 m' out
+
+"$PROGRAM" locate long.csv 5750023 --from P200000 > out
+grep -qx 'estimated position: 0.000000, 49.999800' out
+
+# This takes out P100000, and 100 m of cable around it.
+cat > repair.csv <<END
+cut,P200000,11499950,11500050
+position,RJ1,0,0.0004
+segment,,900,spare
+position,RJ2,0,-0.0004
+END
+"$PROGRAM" splice long.csv repair.csv -o revised.csv 2> err
+grep -qx 'cable length: 23000000 m - 100 m removed + 900 m inserted = 23000800 m' err
+
+# Every line outside the repair is as it was.
+{
+  head -n 199999 long.csv
+  printf '%s\n' segment,65,65,LW position,RJ2,0,-0.0004 segment,89,900,spare \
+    position,RJ1,0,0.0004 segment,65,65,LW
+  tail -n 199999 long.csv
+} > expected.csv
+cmp expected.csv revised.csv
+
+# A list can go down a pipe.
+"$PROGRAM" splice long.csv repair.csv 2> err | "$PROGRAM" check /dev/stdin > out
+grep -qx 'cable length: 23000800 m' out
+
+# A link to the old list doesn't get it overwritten.
+cp long.csv original.csv
+ln -s long.csv link.csv
+code=0
+"$PROGRAM" splice long.csv repair.csv -o link.csv 2> err || code=$?
+[ "$code" = 3 ]
+grep -q 'never overwritten' err
+cmp original.csv long.csv
