@@ -13,3 +13,15 @@
 5. No list is accepted or written unless its positions and segments alternate, and each segment has enough cable for its route.
 6. A repair is never applied twice.
 7. The old list is never overwritten, and the revised one is never left half written.
+
+## Other rules
+- A position exactly at either end of a cut is removed, and the joint takes its place. A shore is never removed: a cut that reaches one leaves a segment of 0 m between it and the joint.
+- A cut may start and end at the same distance, for a clean break.
+- What's left of a cut segment keeps its notes, and its route distance is charted again to the joint.
+- If cable falls short of a charted distance by no more than 1% plus 20 m, it's taken to lie straight, and its route distance is set to its length.
+- A fault's estimate spreads a segment's slack evenly along the great circle between its ends. It's printed to six decimal places.
+- Names are compared without regard to case or to spaces around them, and can't have control characters.
+- A segment is at most 1,000,000,000 m long.
+- A list's mistakes are reported in stages: the order of its records, then their cells, and then their lengths. A stage runs only if the one before it found nothing.
+- The revised list keeps each position's cells as they were written. It has LF line endings, no blank lines, and every route distance filled in.
+- `-o` replaces an existing file, unless that's the list or the repair.
