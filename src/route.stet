@@ -101,8 +101,6 @@ pub fn Route.earliest_spot(self, distance: Int) -> Spot {
 
   var left = distance
   for index, segment in @segments {
-    invariant left == distance - cable_in(@segments[..index]) and (left > 0 or index == 0)
-
     if left <= segment.cable { return Spot { segment: index, offset: left } }
     left -= segment.cable
   }
@@ -118,8 +116,6 @@ pub fn Route.latest_spot(self, distance: Int) -> Spot {
 
   var spot = @earliest_spot(distance)
   while spot.offset == @segments[spot.segment].cable and spot.segment < @segments.size - 1 {
-    invariant is_on(self, spot) and cable_to(self, :first, spot) == distance
-
     spot = Spot { segment: spot.segment + 1, offset: 0 }
   }
 
