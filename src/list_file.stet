@@ -1,8 +1,9 @@
 // Reads, checks and writes a route position list. README.md describes the format.
 import csv
-import ./earth { Degrees, Latitude, Longitude, Place }
-import ./records { Invalid, Problem, Record }
-import ./route { CableMeters, Position, Route, RouteMeters, Segment }
+import ./earth
+import ./position { Position }
+import ./records { Invalid, Problem, Record, kind_of }
+import ./route { CableMeters, Route, RouteMeters, Segment }
 
 // A segment as it's written, before it has been checked against the positions at its ends.
 data StatedSegment { route: RouteMeters?, cable: CableMeters, notes: List<Text> }
@@ -30,7 +31,7 @@ pub fn from_records(rows: [Record]) -> Route {
   for index, row in rows {
     {
       if index % 2 == 0 {
-        position = read_position(row)
+        position = Position.read(row)
         if lines_by_name.get(position.key()) is some(line) {
           fail row.problem("the name {position.name} is already used on line {line}")
         }
@@ -61,16 +62,30 @@ pub fn from_records(rows: [Record]) -> Route {
   Route { positions, segments }
 }
 
+// Positions and segments take turns, from one position to another.
+spec fn alternates(rows: [Record]) -> Bool {
+  rows.size >= 3 and rows.size % 2 == 1 and every index, row in rows {
+    kind_of(row.cells) == if index % 2 == 0 { "position" } else { "segment" }
+  }
+}
+
 fn check_alternation(rows: [Record]) {
+  claim succeeds == alternates(rows)
+
   var problems = List<Problem>(), previous = ""
-  for row in rows {
+  for index, row in rows {
+    invariant if index > 0 { previous == kind_of(rows[index - 1].cells) } else { previous == "" }
+    invariant problems.is_empty() == every i in 0..index {
+      kind_of(rows[i].cells) == if i % 2 == 0 { "position" } else { "segment" }
+    }
+
     kind = row.kind()
     if kind != "position" and kind != "segment" {
       problems.push(row.problem("expected \"position\" or \"segment\", not \"{row.cell(0)}\""))
     } else if kind == previous {
       missing = if kind == "position" { "segment" } else { "position" }
       problems.push(row.problem("a {missing} is missing before this {kind}"))
-    } else if kind == "segment" and row.line == rows[0].line {
+    } else if kind == "segment" and index == 0 {
       problems.push(row.problem("a position is missing before this segment"))
     }
 
@@ -85,23 +100,6 @@ fn check_alternation(rows: [Record]) {
   if rows.size < 3 {
     fail records.invalid(none, "expected at least two positions and a segment")
   }
-}
-
-fn read_degrees(text: Str) -> Degrees? { Degrees.from_float(try text.to_float(), :half_even) }
-
-fn read_position(row: Record) -> Position {
-  name = row.cell(1)
-  if name.is_empty() or name.chars.any(char => char.is_unsafe_to_print() or char is '\n' | '\t') {
-    fail row.problem("a position needs a name, with no control characters")
-  }
-
-  latitude = (if read_degrees(row.cell(2)) is some(angle) { Latitude.of(angle) } else { none })
-    else fail row.problem("latitude must be decimal degrees from -90 to 90, not \"{row.cell(2)}\"")
-  longitude = (if read_degrees(row.cell(3)) is some(angle) { Longitude.of(angle) } else { none })
-    else fail row.problem(
-      "longitude must be decimal degrees from -180 to 180, not \"{row.cell(3)}\""
-    )
-  Position { name, place: Place { latitude, longitude }, cells: row.cells }
 }
 
 fn read_segment(row: Record) -> StatedSegment {

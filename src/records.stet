@@ -27,11 +27,15 @@ pub fn read(bytes: [u8]) -> List<Record> {
 }
 
 // Returns a cell without the spaces around it. One that's missing is the same as an empty one.
-pub fn Record.cell(self, index: Int) -> Str {
-  if @cells.get(index) is some(cell) { cell.trim() } else { "" }
+pub fn cell_at(cells: [Text], index: Int) -> Str {
+  if cells.get(index) is some(cell) { cell.trim() } else { "" }
 }
 
-pub fn Record.kind(self) -> Text { @cell(0).lower_ascii() }
+pub fn kind_of(cells: [Text]) -> Text { cell_at(cells, 0).lower_ascii() }
+
+pub fn Record.cell(self, index: Int) -> Str { cell_at(@cells, index) }
+
+pub fn Record.kind(self) -> Text { kind_of(@cells) }
 
 pub fn Record.problem(self, message: Str) -> Problem { Problem { line: @line, message } }
 

@@ -1,7 +1,8 @@
 // The text that the commands print for people.
 import ./earth
 import ./fault { Estimate }
-import ./route { Position, Route, Shore }
+import ./position { Position }
+import ./route { Route, Shore }
 import ./splice { Refusal, Repair, Spliced }
 
 pub fn summary(list: Route) -> Text {

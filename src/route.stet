@@ -1,6 +1,7 @@
 // A cable as its list describes it: positions on the seabed, and the segments between them.
 import unicode
 import ./earth { Place }
+import ./position { Position }
 
 // This is 25 times round the earth. It's only here so that lengths add up without overflow.
 pub const max_segment_meters = 1_000_000_000
@@ -10,16 +11,6 @@ pub type CableMeters = Int where 0 <= it <= max_segment_meters
 
 // A distance over the chart. It's a distinct type, so that it can't be used as a length of cable.
 pub type RouteMeters = distinct Int where 0 <= it <= 1_000_000_000
-
-pub data Position {
-  name: Text,
-  place: Place,
-  // The record as it was read. It's written back as it is, so that no coordinate is ever rounded.
-  cells: List<Text>,
-}
-
-// Two positions have the same name if they have the same key.
-pub fn Position.key(self) -> Text { unicode.name_key(@name) }
 
 pub data Segment { route: RouteMeters, cable: CableMeters, notes: List<Text> }
   where Int(route) <= cable

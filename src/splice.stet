@@ -1,5 +1,6 @@
 // Cuts a stretch out of a cable, and puts a repair's joints and new cable in its place.
-import ./route { CableMeters, Position, Route, Segment, Shore, cable_in }
+import ./position { Position }
+import ./route { CableMeters, Route, Segment, Shore, cable_in }
 
 // The stretch that's cut out, in meters of the old cable from one shore.
 pub data Cut { shore: Shore, start: Int, end: Int } where 0 <= start <= end
@@ -100,6 +101,8 @@ fn name_in_use(list: Route, laid: Route) -> Text? {
 }
 
 fn reversed(laid: Route) -> Route {
+  claim cable_in(result.segments) == cable_in(laid.segments)
+
   Route { positions: laid.positions.reversed(), segments: laid.segments.reversed() }
 }
 
@@ -107,7 +110,17 @@ fn reversed(laid: Route) -> Route {
 fn replace_stretch(list: Route, start: Int, end: Int, laid: Route) -> Spliced {
   proved require 0 <= start <= end <= cable_in(list.segments)
   claim if succeeds {
+    cable_in(result.revised.segments)
+      == cable_in(list.segments) - (end - start) + cable_in(laid.segments)
+  }
+
+  claim if succeeds { keeps_first(list, result.revised, start) }
+  claim if succeeds {
     keeps_last(list, result.revised, cable_in(list.segments) - end)
+  }
+
+  claim if succeeds {
+    every joint in laid.positions { result.revised.positions.has(joint) }
   }
 
   (near, far) = (list.earliest_spot(start), list.latest_spot(end))

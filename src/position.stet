@@ -1,0 +1,52 @@
+// A position on the seabed. It can only be made by reading its record, so what the tool works with
+// and what it writes can't come apart.
+import unicode
+import ./earth { Degrees, Latitude, Longitude, Place }
+import ./records { Record, cell_at, kind_of }
+
+pub type Position {
+  pub readonly name: Text,
+  pub readonly place: Place,
+  // The record as it was read. It's written back as it is, so that no coordinate is ever rounded.
+  pub readonly cells: List<Text>,
+}
+  // The cells that are written say this name and this place.
+  claim kind_of(@cells) == "position" and name_in(@cells) == @name
+  claim latitude_in(@cells) == @place.latitude and longitude_in(@cells) == @place.longitude
+
+// Two positions have the same name if they have the same key.
+pub fn Position.key(self) -> Text { unicode.name_key(@name) }
+
+pub fn Position.read(row: Record) -> Position {
+  proved require kind_of(row.cells) == "position"
+  claim if succeeds { result.cells == row.cells }
+
+  // A position's cells are always accepted, and give that same position.
+  claim every written: Position {
+    if written.cells == row.cells { succeeds and result == written }
+  }
+
+  name =
+    name_in(row.cells) else fail row.problem("a position needs a name, with no control characters")
+  latitude = latitude_in(row.cells)
+    else fail row.problem("latitude must be decimal degrees from -90 to 90, not \"{row.cell(2)}\"")
+  longitude = longitude_in(row.cells) else fail row.problem(
+    "longitude must be decimal degrees from -180 to 180, not \"{row.cell(3)}\""
+  )
+  Position { name, place: Place { latitude, longitude }, cells: row.cells }
+}
+
+fn name_in(cells: [Text]) -> Text? {
+  name = cell_at(cells, 1)
+  if name.is_empty() or name.chars.any(char => char.is_unsafe_to_print() or char is '\n' | '\t') {
+    return none
+  }
+
+  name
+}
+
+fn latitude_in(cells: [Text]) -> Latitude? { Latitude.of(try read_degrees(cell_at(cells, 2))) }
+
+fn longitude_in(cells: [Text]) -> Longitude? { Longitude.of(try read_degrees(cell_at(cells, 3))) }
+
+fn read_degrees(text: Str) -> Degrees? { Degrees.from_float(try text.to_float(), :half_even) }
