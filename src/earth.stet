@@ -20,9 +20,25 @@ fn degrees(angle: F64) -> Degrees {
   Degrees.from_float(angle.to_degrees(), :half_even) else panic("an angle is finite")
 }
 
-// Returns the shortest distance in whole meters, by Andoyer's formula: the distance on a sphere,
-// corrected for the earth's flattening. It's good to about 1 part in 50,000 at a cable's scale.
+// Returns the shortest distance in whole meters. The places are put in order first, so that
+// rounding can't give a segment one length from each end.
 pub fn distance(from: Place, to: Place) -> Int {
+  claim result >= 0
+
+  if (from.latitude, from.longitude) <= (to.latitude, to.longitude) {
+    andoyer_distance(from, to)
+  } else {
+    andoyer_distance(to, from)
+  }
+}
+
+pub proof fn same_both_ways(from: Place, to: Place) {
+  claim distance(from, to) == distance(to, from)
+}
+
+// This is the distance on a sphere, corrected for the earth's flattening. It's good to about 1 part
+// in 50,000 at a cable's scale.
+fn andoyer_distance(from: Place, to: Place) -> Int {
   middle = (radians(from.latitude) + radians(to.latitude)) / 2.0
   north = (radians(to.latitude) - radians(from.latitude)) / 2.0
   east = (radians(to.longitude) - radians(from.longitude)) / 2.0

@@ -25,10 +25,29 @@ pub fn write(list: Route) -> Text {
 // Each stage reports all that it finds, and runs only if the one before it found nothing.
 pub fn from_records(rows: [Record]) -> Route {
   check_alternation(rows)
+  (positions, stated) = read_cells(rows)
+  segments = check_segments(rows, stated, positions)
+  Route(positions, segments)
+}
+
+fn read_cells(rows: [Record]) -> (List<Position>, List<StatedSegment>) {
+  proved require alternates(rows)
+  claim if succeeds {
+    result.0.size == rows.size / 2 + 1 and result.1.size == rows.size / 2
+  }
+
+  claim if succeeds { route.has_unique_names(result.0) }
 
   var problems = List<Problem>(), positions = List<Position>(), stated = List<StatedSegment>()
   var lines_by_name = Map<Text, Int>()
   for index, row in rows {
+    invariant if problems.is_empty() {
+      positions.size == (index + 1) / 2 and stated.size == index / 2
+    }
+
+    invariant every position in positions { lines_by_name.has(position.key()) }
+    invariant route.has_unique_names(positions)
+
     {
       if index % 2 == 0 {
         position = Position.read(row)
@@ -47,9 +66,21 @@ pub fn from_records(rows: [Record]) -> Route {
   }
 
   if not problems.is_empty() { fail Invalid { problems } }
+  (positions, stated)
+}
 
-  var segments = List<Segment>()
+fn check_segments(rows: [Record], stated: [StatedSegment], positions: [Position]) -> List<Segment> {
+  proved require positions.size == stated.size + 1
+  claim if succeeds { route.is_charted(positions, result) }
+
+  var problems = List<Problem>(), segments = List<Segment>()
   for index, segment in stated {
+    invariant if problems.is_empty() {
+      segments.size == index and every i in 0..index {
+        route.spans(segments[i], positions[i].place, positions[i + 1].place)
+      }
+    }
+
     row = rows[2 * index + 1]
     segments.push(
       check_segment(row, segment, positions[index], positions[index + 1])
@@ -59,7 +90,7 @@ pub fn from_records(rows: [Record]) -> Route {
   }
 
   if not problems.is_empty() { fail Invalid { problems } }
-  Route { positions, segments }
+  segments
 }
 
 // Positions and segments take turns, from one position to another.
@@ -114,6 +145,8 @@ fn read_segment(row: Record) -> StatedSegment {
 }
 
 fn check_segment(row: Record, stated: StatedSegment, from: Position, to: Position) -> Segment {
+  claim if succeeds { route.spans(result, from.place, to.place) }
+
   charted = earth.distance(from.place, to.place)
   apart = "{from.name} and {to.name} are {charted} m apart"
   distance = stated.route else {

@@ -109,7 +109,7 @@ test "a list is written as it was read, with its coordinates' digits and its not
 }
 
 test "any notes survive being written" (notes: List<Text>) {
-  var list = read("{west}\nsegment,1113,1150\n{east}")
-  list.segments[0].notes = notes
+  plain = read("{west}\nsegment,1113,1150\n{east}")
+  list = Route(plain.positions, [Segment { ..plain.segments[0], notes }])
   expect read(write(list)) == list
 }

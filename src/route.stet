@@ -16,8 +16,47 @@ pub data Segment { route: RouteMeters, cable: CableMeters, notes: List<Text> }
   where Int(route) <= cable
 
 // Segment i runs from position i to position i + 1. The first and last positions are the shores.
-pub data Route { positions: List<Position>, segments: List<Segment> }
+pub type Route { pub readonly positions: List<Position>, pub readonly segments: List<Segment> }
   where segments.size >= 1 and positions.size == segments.size + 1
+  // Every list passes the checks of a file, whether it was read or spliced.
+  claim has_unique_names(@positions)
+  claim is_charted(@positions, @segments)
+
+pub fn Route.new(take positions: List<Position>, take segments: List<Segment>) -> Route {
+  proved require has_unique_names(positions) and is_charted(positions, segments)
+
+  Route { positions, segments }
+}
+
+pub spec fn has_unique_names(positions: [Position]) -> Bool {
+  every later in 0..positions.size {
+    every earlier in 0..later { positions[earlier].key() != positions[later].key() }
+  }
+}
+
+// Each segment's route distance agrees with the positions at its ends.
+pub spec fn is_charted(positions: [Position], segments: [Segment]) -> Bool {
+  positions.size == segments.size + 1 and every i in 0..segments.size {
+    spans(segments[i], positions[i].place, positions[i + 1].place)
+  }
+}
+
+pub spec fn spans(segment: Segment, from: Place, to: Place) -> Bool {
+  charted = earth.distance(from, to)
+  100 * ((Int(segment.route) - charted).abs() - 20) <= charted
+}
+
+pub fn Route.reversed(self) -> Route {
+  claim cable_in(result.segments) == cable_in(@segments)
+
+  prove every i in 0..@segments.size {
+    spans(@segments[i], @positions[i + 1].place, @positions[i].place)
+  } by {
+    earth.same_both_ways(@positions[i].place, @positions[i + 1].place)
+  }
+
+  Route { positions: @positions.reversed(), segments: @segments.reversed() }
+}
 
 // The exact length of the cable in some segments, for claims.
 pub spec fn cable_in(segments: [Segment]) -> Int { segments.sum(segment => segment.cable) }
@@ -39,7 +78,9 @@ pub fn agrees_with_chart(route: RouteMeters, charted: Int) -> Bool {
 // Returns a segment whose route distance comes from the chart, or none if its cable can't reach. If
 // the cable only reaches within the chart's tolerance, it's taken to lie straight, with no slack.
 pub fn charted_segment(from: Place, to: Place, cable: CableMeters, notes: [Text]) -> Segment? {
-  claim if result is some(segment) { segment.cable == cable and segment.notes == notes }
+  claim if result is some(segment) {
+    segment.cable == cable and segment.notes == notes and spans(segment, from, to)
+  }
 
   charted = earth.distance(from, to)
   route = RouteMeters(min(charted, cable))

@@ -1,4 +1,7 @@
 // Cuts a stretch out of a cable, and puts a repair's joints and new cable in its place.
+part proofs/splice
+
+import ./earth
 import ./position { Position }
 import ./route { CableMeters, Route, Segment, Shore, cable_in }
 
@@ -45,16 +48,10 @@ spec fn keeps_last(list: Route, revised: Route, reach: Int) -> Bool {
   }
 }
 
-// A list that still ends with everything from position `kept` on keeps all that's within `reach`.
-proof fn same_tail(list: Route, revised: Route, kept: Int, reach: Int) {
-  spec shifted = kept + revised.positions.size - list.positions.size
-
-  require 1 <= kept <= list.segments.size and shifted >= 0
-  require revised.positions[shifted..] == list.positions[kept..]
-  require revised.segments[shifted..] == list.segments[kept..]
-  require cable_in(list.segments[kept - 1..]) >= reach
-
-  claim keeps_last(list, revised, reach)
+spec fn has_new_names(laid: Route, list: Route) -> Bool {
+  every joint in laid.positions {
+    every position in list.positions { position.key() != joint.key() }
+  }
 }
 
 pub fn apply(list: Route, repair: Repair) -> Spliced {
@@ -89,26 +86,22 @@ pub fn apply(list: Route, repair: Repair) -> Spliced {
 
   match cut.shore {
     :first => replace_stretch(list, cut.start, cut.end, laid)
-    :last => replace_stretch(list, length - cut.end, length - cut.start, reversed(laid))
+    :last => replace_stretch(list, length - cut.end, length - cut.start, laid.reversed())
   }
 }
 
 // A repair can't even reuse the name of a position that it removes. That's what stops the same
 // repair from being applied to the list that it produced.
 fn name_in_use(list: Route, laid: Route) -> Text? {
+  claim (result is none) == has_new_names(laid, list)
+
   used = Set.of(list.positions.map(position => position.key()))
   laid.positions.first_where(position => used.has(position.key()))?.name
 }
 
-fn reversed(laid: Route) -> Route {
-  claim cable_in(result.segments) == cable_in(laid.segments)
-
-  Route { positions: laid.positions.reversed(), segments: laid.segments.reversed() }
-}
-
 // Here `start`, `end` and the order of `laid` all go from the first shore.
 fn replace_stretch(list: Route, start: Int, end: Int, laid: Route) -> Spliced {
-  proved require 0 <= start <= end <= cable_in(list.segments)
+  proved require 0 <= start <= end <= cable_in(list.segments) and has_new_names(laid, list)
   claim if succeeds {
     cable_in(result.revised.segments)
       == cable_in(list.segments) - (end - start) + cable_in(laid.segments)
@@ -133,16 +126,17 @@ fn replace_stretch(list: Route, start: Int, end: Int, laid: Route) -> Spliced {
     far_segment,
   )
 
-  revised = Route {
-    positions: list.positions[..near.segment + 1]
-      + laid.positions
-      + list.positions[far.segment + 1..],
-    segments: list.segments[..near.segment]
+  proof earth.same_both_ways(list.positions[far.segment + 1].place, laid.shore(:last).place)
+  proof names_stay_unique(list, laid, near.segment, far.segment)
+  proof stays_charted(list, laid, near.segment, far.segment, near_stub, far_stub)
+  revised = Route(
+    list.positions[..near.segment + 1] + laid.positions + list.positions[far.segment + 1..],
+    list.segments[..near.segment]
       + [near_stub]
       + laid.segments
       + [far_stub]
       + list.segments[far.segment + 1..],
-  }
+  )
 
   proof same_tail(list, revised, far.segment + 1, cable_in(list.segments) - end)
   Spliced { revised, removed: copy list.positions[near.segment + 1..far.segment + 1] }

@@ -1,0 +1,39 @@
+part of splice
+
+// Lemmas for the splice's claims.
+
+// A list that still ends with everything from position `kept` on keeps all that's within `reach`.
+proof fn same_tail(list: Route, revised: Route, kept: Int, reach: Int) {
+  spec shifted = kept + revised.positions.size - list.positions.size
+
+  require 1 <= kept <= list.segments.size and shifted >= 0
+  require revised.positions[shifted..] == list.positions[kept..]
+  require revised.segments[shifted..] == list.segments[kept..]
+  require cable_in(list.segments[kept - 1..]) >= reach
+
+  claim keeps_last(list, revised, reach)
+}
+
+proof fn names_stay_unique(list: Route, laid: Route, near: Int, far: Int) {
+  require 0 <= near <= far < list.segments.size and has_new_names(laid, list)
+  claim route.has_unique_names(
+    list.positions[..near + 1] + laid.positions + list.positions[far + 1..]
+  )
+}
+
+proof fn stays_charted(
+  list: Route,
+  laid: Route,
+  near: Int,
+  far: Int,
+  first: Segment,
+  last: Segment,
+) {
+  require 0 <= near <= far < list.segments.size
+  require route.spans(first, list.positions[near].place, laid.positions[0].place)
+  require route.spans(last, laid.positions[laid.segments.size].place, list.positions[far + 1].place)
+  claim route.is_charted(
+    list.positions[..near + 1] + laid.positions + list.positions[far + 1..],
+    list.segments[..near] + [first] + laid.segments + [last] + list.segments[far + 1..],
+  )
+}
