@@ -47,6 +47,7 @@ pub spec fn spans(segment: Segment, from: Place, to: Place) -> Bool {
 }
 
 pub fn Route.reversed(self) -> Route {
+  claim result.positions == @positions.reversed() and result.segments == @segments.reversed()
   claim cable_in(result.segments) == cable_in(@segments)
 
   prove every i in 0..@segments.size {

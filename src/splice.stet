@@ -48,6 +48,94 @@ spec fn keeps_last(list: Route, revised: Route, reach: Int) -> Bool {
   }
 }
 
+// The cable from `start` to `end` meters from the first shore begins in segment `near` and ends in
+// segment `far`. So the positions in the cut, counting any that's exactly at either end of it but
+// never a shore, are those after `near`, up to and including `far`.
+spec fn is_cut_in(list: Route, start: Int, end: Int, near: Int, far: Int) -> Bool {
+  0 <= near <= far < list.segments.size
+    and (near == 0 or cable_in(list.segments[..near]) < start)
+    and start <= cable_in(list.segments[..near + 1])
+    and cable_in(list.segments[..far]) <= end
+    and (far == list.segments.size - 1 or end < cable_in(list.segments[..far + 1]))
+}
+
+// This fixes all of the result but the route distances of the two stubs.
+spec fn is_replaced(
+  list: Route,
+  start: Int,
+  end: Int,
+  laid: Route,
+  spliced: Spliced,
+  near: Int,
+  far: Int,
+) -> Bool {
+  (positions, segments) = (spliced.revised.positions, spliced.revised.segments)
+  far_stub = near + 1 + laid.segments.size
+  is_cut_in(list, start, end, near, far)
+    and positions == list.positions[..near + 1] + laid.positions + list.positions[far + 1..]
+    and spliced.removed == list.positions[near + 1..far + 1]
+    and segments[..near] == list.segments[..near]
+    and segments[near].cable == start - cable_in(list.segments[..near])
+    and segments[near].notes == list.segments[near].notes
+    and segments[near + 1..far_stub] == laid.segments
+    and segments[far_stub].cable == cable_in(list.segments[..far + 1]) - end
+    and segments[far_stub].notes == list.segments[far].notes
+    and segments[far_stub + 1..] == list.segments[far + 1..]
+}
+
+// The same, for a repair that's measured from either shore.
+spec fn is_spliced(list: Route, repair: Repair, spliced: Spliced, near: Int, far: Int) -> Bool {
+  (cut, length) = (repair.cut, cable_in(list.segments))
+  match cut.shore {
+    :first => is_replaced(list, cut.start, cut.end, repair.laid, spliced, near, far)
+    :last => is_replaced(
+      list,
+      length - cut.end,
+      length - cut.start,
+      repair.laid.reversed(),
+      spliced,
+      near,
+      far,
+    )
+  }
+}
+
+// Position `joint` is the repair's first, and is `start` meters of cable from the cut's shore.
+// Going away from that shore, the rest of the repair follows it, whole and in order.
+spec fn has_repair_at(revised: Route, repair: Repair, joint: Int) -> Bool {
+  (laid, size) = (repair.laid, repair.laid.segments.size)
+  match repair.cut.shore {
+    :first => 0 <= joint
+      and joint + size <= revised.segments.size
+      and cable_in(revised.segments[..joint]) == repair.cut.start
+      and revised.positions[joint..joint + size + 1] == laid.positions
+      and revised.segments[joint..joint + size] == laid.segments
+    :last => size <= joint <= revised.segments.size
+      and cable_in(revised.segments[joint..]) == repair.cut.start
+      and revised.positions[joint - size..joint + 1] == laid.positions.reversed()
+      and revised.segments[joint - size..joint] == laid.segments.reversed()
+  }
+}
+
+// Each position between the shores is reported as removed, and its name is gone, if and only if
+// it's in the cut.
+spec fn removes_cut(list: Route, cut: Cut, spliced: Spliced) -> Bool {
+  every index in 1..list.segments.size {
+    distance = match cut.shore {
+      :first => cable_in(list.segments[..index])
+      :last => cable_in(list.segments[index..])
+    }
+
+    is_cut = cut.start <= distance <= cut.end
+    spliced.removed.has(list.positions[index]) == is_cut
+      and has_name(spliced.revised, list.positions[index]) == not is_cut
+  }
+}
+
+spec fn has_name(list: Route, named: Position) -> Bool {
+  any position in list.positions { position.key() == named.key() }
+}
+
 spec fn has_new_names(laid: Route, list: Route) -> Bool {
   every joint in laid.positions {
     every position in list.positions { position.key() != joint.key() }
@@ -72,6 +160,20 @@ pub fn apply(list: Route, repair: Repair) -> Spliced {
     keeps_last(list, result.revised, cable_left(list, repair.cut, :last))
   }
 
+  // The joints and new cable go in where the cut says, and just the positions in the cut come out.
+  claim if succeeds {
+    any joint in 0..result.revised.positions.size { has_repair_at(result.revised, repair, joint) }
+  }
+
+  claim if succeeds { removes_cut(list, repair.cut, result) }
+
+  // Nothing else is added or changed.
+  claim if succeeds {
+    any near in 0..list.segments.size {
+      any far in 0..list.segments.size { is_spliced(list, repair, result, near, far) }
+    }
+  }
+
   // Every joint goes in, and none was there before. So a repair can't be applied to its own result.
   claim if succeeds {
     every joint in repair.laid.positions {
@@ -84,10 +186,16 @@ pub fn apply(list: Route, repair: Repair) -> Spliced {
   if cut.end > length { fail Refusal.past_the_shore }
   if name_in_use(list, laid) is some(name) { fail Refusal.name_in_use(name) }
 
-  match cut.shore {
+  spliced = match cut.shore {
     :first => replace_stretch(list, cut.start, cut.end, laid)
     :last => replace_stretch(list, length - cut.end, length - cut.start, laid.reversed())
   }
+
+  spec near = list.earliest_spot(cable_left(list, cut, :first)).segment
+  spec far = list.latest_spot(length - cable_left(list, cut, :last)).segment
+  proof repair_is_in_place(list, repair, spliced, near, far)
+  proof cut_is_gone(list, repair, spliced, near, far)
+  spliced
 }
 
 // A repair can't even reuse the name of a position that it removes. That's what stops the same
@@ -105,6 +213,18 @@ fn replace_stretch(list: Route, start: Int, end: Int, laid: Route) -> Spliced {
   claim if succeeds {
     cable_in(result.revised.segments)
       == cable_in(list.segments) - (end - start) + cable_in(laid.segments)
+  }
+
+  claim if succeeds {
+    is_replaced(
+      list,
+      start,
+      end,
+      laid,
+      result,
+      list.earliest_spot(start).segment,
+      list.latest_spot(end).segment,
+    )
   }
 
   claim if succeeds { keeps_first(list, result.revised, start) }

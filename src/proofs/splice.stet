@@ -37,3 +37,37 @@ proof fn stays_charted(
     list.segments[..near] + [first] + laid.segments + [last] + list.segments[far + 1..],
   )
 }
+
+proof fn repair_is_in_place(list: Route, repair: Repair, spliced: Spliced, near: Int, far: Int) {
+  spec joint = near + 1 + if repair.cut.shore is :first { 0 } else { repair.laid.segments.size }
+
+  require is_spliced(list, repair, spliced, near, far)
+
+  claim has_repair_at(spliced.revised, repair, joint)
+
+  spec segments = spliced.revised.segments
+  spec far_stub = near + 1 + repair.laid.segments.size
+  prove cable_in(segments[far_stub..])
+    == segments[far_stub].cable + cable_in(segments[far_stub + 1..])
+  prove cable_in(list.segments)
+    == cable_in(list.segments[..far + 1]) + cable_in(list.segments[far + 1..])
+}
+
+proof fn cut_is_gone(list: Route, repair: Repair, spliced: Spliced, near: Int, far: Int) {
+  require is_spliced(list, repair, spliced, near, far) and has_new_names(repair.laid, list)
+  claim removes_cut(list, repair.cut, spliced)
+
+  spec start = cable_left(list, repair.cut, :first)
+  spec end = cable_in(list.segments) - cable_left(list, repair.cut, :last)
+  prove every index in 1..list.segments.size {
+    (start <= cable_in(list.segments[..index]) <= end) == (near < index <= far)
+  }
+
+  prove every index in 1..list.segments.size {
+    spliced.removed.has(list.positions[index]) == (near < index <= far)
+  }
+
+  prove every index in 1..list.segments.size {
+    has_name(spliced.revised, list.positions[index]) == not (near < index <= far)
+  }
+}
