@@ -76,11 +76,21 @@ pub fn agrees_with_chart(route: RouteMeters, charted: Int) -> Bool {
   (Int(route) - charted).abs() <= charted / 100 + 20
 }
 
+// This much cable can join the two places, within that tolerance.
+pub spec fn reaches(from: Place, to: Place, cable: Int) -> Bool {
+  charted = earth.distance(from, to)
+  100 * (charted - cable - 20) <= charted
+}
+
 // Returns a segment whose route distance comes from the chart, or none if its cable can't reach. If
 // the cable only reaches within the chart's tolerance, it's taken to lie straight, with no slack.
 pub fn charted_segment(from: Place, to: Place, cable: CableMeters, notes: [Text]) -> Segment? {
+  claim (result is not none) == reaches(from, to, cable)
   claim if result is some(segment) {
-    segment.cable == cable and segment.notes == notes and spans(segment, from, to)
+    segment.cable == cable
+      and segment.notes == notes
+      and spans(segment, from, to)
+      and Int(segment.route) == min(earth.distance(from, to), cable)
   }
 
   charted = earth.distance(from, to)
@@ -131,9 +141,12 @@ pub fn Route.earliest_spot(self, distance: Int) -> Spot {
   proved require 0 <= distance <= cable_in(@segments)
   claim is_on(self, result) and cable_to(self, :first, result) == distance
   claim result.offset > 0 or result.segment == 0
+  claim never panics
 
   var left = distance
   for index, segment in @segments {
+    invariant left == distance - cable_in(@segments[..index]) and (index == 0 or left > 0)
+
     if left <= segment.cable { return Spot { segment: index, offset: left } }
     left -= segment.cable
   }
@@ -146,6 +159,8 @@ pub fn Route.latest_spot(self, distance: Int) -> Spot {
   proved require 0 <= distance <= cable_in(@segments)
   claim is_on(self, result) and cable_to(self, :first, result) == distance
   claim result.offset < @segments[result.segment].cable or result.segment == @segments.size - 1
+  claim never panics
+  claim terminates
 
   var spot = @earliest_spot(distance)
   while spot.offset == @segments[spot.segment].cable and spot.segment < @segments.size - 1 {

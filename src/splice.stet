@@ -142,7 +142,53 @@ spec fn has_new_names(laid: Route, list: Route) -> Bool {
   }
 }
 
+// On each side of the cut, the old cable that's left reaches from the last position that's kept to
+// the joint.
+spec fn reaches_joints(
+  list: Route,
+  start: Int,
+  end: Int,
+  laid: Route,
+  near: Int,
+  far: Int,
+) -> Bool {
+  is_cut_in(list, start, end, near, far)
+    and route.reaches(
+      list.positions[near].place,
+      laid.positions[0].place,
+      start - cable_in(list.segments[..near]),
+    )
+    and route.reaches(
+      list.positions[far + 1].place,
+      laid.positions[laid.segments.size].place,
+      cable_in(list.segments[..far + 1]) - end,
+    )
+}
+
+spec fn is_in_reach(list: Route, start: Int, end: Int, laid: Route) -> Bool {
+  any near in 0..list.segments.size {
+    any far in 0..list.segments.size { reaches_joints(list, start, end, laid, near, far) }
+  }
+}
+
 pub fn apply(list: Route, repair: Repair) -> Spliced {
+  // A repair is accepted if and only if its cut is on the cable, its names are new, and the old
+  // cable reaches its joints. A refusal gives the first of those that's false.
+  claim {
+    (cut, length) = (repair.cut, cable_in(list.segments))
+    if cut.end > length {
+      fails :past_the_shore
+    } else if not has_new_names(repair.laid, list) {
+      fails :name_in_use(_)
+    } else {
+      (succeeds or fails :out_of_reach(_, _, _))
+        and succeeds == match cut.shore {
+          :first => is_in_reach(list, cut.start, cut.end, repair.laid)
+          :last => is_in_reach(list, length - cut.end, length - cut.start, repair.laid.reversed())
+        }
+    }
+  }
+
   // The new length is the old one, minus what was removed, plus what was inserted.
   claim if succeeds {
     cable_in(result.revised.segments)
@@ -186,13 +232,13 @@ pub fn apply(list: Route, repair: Repair) -> Spliced {
   if cut.end > length { fail Refusal.past_the_shore }
   if name_in_use(list, laid) is some(name) { fail Refusal.name_in_use(name) }
 
+  spec (start, end) = (cable_left(list, cut, :first), length - cable_left(list, cut, :last))
+  spec (near, far) = (list.earliest_spot(start).segment, list.latest_spot(end).segment)
   spliced = match cut.shore {
     :first => replace_stretch(list, cut.start, cut.end, laid)
     :last => replace_stretch(list, length - cut.end, length - cut.start, laid.reversed())
   }
 
-  spec near = list.earliest_spot(cable_left(list, cut, :first)).segment
-  spec far = list.latest_spot(length - cable_left(list, cut, :last)).segment
   proof repair_is_in_place(list, repair, spliced, near, far)
   proof cut_is_gone(list, repair, spliced, near, far)
   spliced
@@ -210,6 +256,7 @@ fn name_in_use(list: Route, laid: Route) -> Text? {
 // Here `start`, `end` and the order of `laid` all go from the first shore.
 fn replace_stretch(list: Route, start: Int, end: Int, laid: Route) -> Spliced {
   proved require 0 <= start <= end <= cable_in(list.segments) and has_new_names(laid, list)
+  claim if is_in_reach(list, start, end, laid) { succeeds } else { fails :out_of_reach(_, _, _) }
   claim if succeeds {
     cable_in(result.revised.segments)
       == cable_in(list.segments) - (end - start) + cable_in(laid.segments)
@@ -237,6 +284,7 @@ fn replace_stretch(list: Route, start: Int, end: Int, laid: Route) -> Spliced {
   }
 
   (near, far) = (list.earliest_spot(start), list.latest_spot(end))
+  proof cut_is_in_one_place(list, start, end, laid, near.segment, far.segment)
   (near_segment, far_segment) = (list.segments[near.segment], list.segments[far.segment])
   near_stub = stub(list.positions[near.segment], laid.shore(:first), near.offset, near_segment)
   far_stub = stub(

@@ -71,3 +71,16 @@ proof fn cut_is_gone(list: Route, repair: Repair, spliced: Spliced, near: Int, f
     has_name(spliced.revised, list.positions[index]) == not (near < index <= far)
   }
 }
+
+proof fn cut_is_in_one_place(list: Route, start: Int, end: Int, laid: Route, near: Int, far: Int) {
+  require is_cut_in(list, start, end, near, far)
+  claim is_in_reach(list, start, end, laid) == reaches_joints(list, start, end, laid, near, far)
+
+  prove every other_near in 0..list.segments.size {
+    every other_far in 0..list.segments.size {
+      if is_cut_in(list, start, end, other_near, other_far) {
+        other_near == near and other_far == far
+      }
+    }
+  }
+}
