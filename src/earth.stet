@@ -59,6 +59,7 @@ fn andoyer_distance(from: Place, to: Place) -> Int {
 // Returns the place that lies `part` out of `whole` along the great circle between two others.
 pub fn between(from: Place, to: Place, part: Int, whole: Int) -> Place {
   require 0 <= part <= whole
+  claim if part == 0 { result == from } else if part == whole { result == to }
 
   if part == 0 { return from }
   if part == whole { return to }

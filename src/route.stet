@@ -108,6 +108,10 @@ pub fn Route.shore(self, shore: Shore) -> read Position {
 }
 
 pub fn Route.shore_named(self, name: Str) -> Shore? {
+  // A distance is never measured from the wrong end.
+  claim (result == :first) == (unicode.name_key(name) == @positions[0].key())
+  claim (result == :last) == (unicode.name_key(name) == @positions[@positions.size - 1].key())
+
   key = unicode.name_key(name)
   if @shore(:first).key() == key {
     :first

@@ -1,5 +1,5 @@
 // Cuts a stretch out of a cable, and puts a repair's joints and new cable in its place.
-part proofs/splice
+part proofs/splice, proofs/faults
 
 import ./earth
 import ./position { Position }
