@@ -2,11 +2,48 @@
 import csv
 import ./earth
 import ./position { Position }
-import ./records { Invalid, Problem, Record, kind_of }
+import ./records { Invalid, Problem, Record, cell_at, kind_of, meters_in }
 import ./route { CableMeters, Route, RouteMeters, Segment }
 
 // A segment as it's written, before it has been checked against the positions at its ends.
 data StatedSegment { route: RouteMeters?, cable: CableMeters, notes: List<Text> }
+
+// The records say just what the list does.
+pub spec fn describes(rows: [Record], list: Route) -> Bool {
+  alternates(rows)
+    and rows.size == 2 * list.segments.size + 1
+    and (every i in 0..list.positions.size { rows[2 * i].cells == list.positions[i].cells })
+    and every i in 0..list.segments.size {
+      describes_segment(
+        rows[2 * i + 1].cells,
+        list.segments[i],
+        list.positions[i],
+        list.positions[i + 1],
+      )
+    }
+}
+
+spec fn describes_segment(cells: [Text], segment: Segment, from: Position, to: Position) -> Bool {
+  cells.size >= 3
+    and meters_in(cells, 2) == Int(segment.cable)
+    and cells[3..] == segment.notes
+    and if cell_at(cells, 1).is_empty() {
+      Int(segment.route) == min(earth.distance(from.place, to.place), segment.cable)
+    } else {
+      meters_in(cells, 1) == Int(segment.route)
+    }
+}
+
+spec fn is_stated(cells: [Text], stated: StatedSegment) -> Bool {
+  cells.size >= 3
+    and meters_in(cells, 2) == Int(stated.cable)
+    and cells[3..] == stated.notes
+    and if stated.route is some(distance) {
+      not cell_at(cells, 1).is_empty() and meters_in(cells, 1) == Int(distance)
+    } else {
+      cell_at(cells, 1).is_empty()
+    }
+}
 
 pub fn read(bytes: [u8]) -> Route { from_records(records.read(bytes)) }
 
@@ -24,6 +61,12 @@ pub fn write(list: Route) -> Text {
 
 // Each stage reports all that it finds, and runs only if the one before it found nothing.
 pub fn from_records(rows: [Record]) -> Route {
+  // Records are accepted if and only if they describe a sound list, and then that's the result.
+  claim if succeeds { describes(rows, result) }
+  claim every list: Route {
+    if describes(rows, list) { succeeds and result == list }
+  }
+
   check_alternation(rows)
   (positions, stated) = read_cells(rows)
   segments = check_segments(rows, stated, positions)
@@ -37,6 +80,17 @@ fn read_cells(rows: [Record]) -> (List<Position>, List<StatedSegment>) {
   }
 
   claim if succeeds { route.has_unique_names(result.0) }
+  claim if succeeds {
+    every i, position in result.0 { position.cells == rows[2 * i].cells }
+  }
+
+  claim if succeeds {
+    every i, segment in result.1 { is_stated(rows[2 * i + 1].cells, segment) }
+  }
+
+  claim every list: Route {
+    if describes(rows, list) { succeeds and result.0 == list.positions }
+  }
 
   var problems = List<Problem>(), positions = List<Position>(), stated = List<StatedSegment>()
   var lines_by_name = Map<Text, Int>()
@@ -46,7 +100,24 @@ fn read_cells(rows: [Record]) -> (List<Position>, List<StatedSegment>) {
     }
 
     invariant every position in positions { lines_by_name.has(position.key()) }
+    invariant every key, _ in lines_by_name {
+      any position in positions { position.key() == key }
+    }
+
     invariant route.has_unique_names(positions)
+    invariant if problems.is_empty() {
+      every i, position in positions { position.cells == rows[2 * i].cells }
+    }
+
+    invariant if problems.is_empty() {
+      every i, segment in stated { is_stated(rows[2 * i + 1].cells, segment) }
+    }
+
+    invariant every list: Route {
+      if describes(rows, list) {
+        problems.is_empty() and positions == list.positions[..(index + 1) / 2]
+      }
+    }
 
     {
       if index % 2 == 0 {
@@ -70,14 +141,33 @@ fn read_cells(rows: [Record]) -> (List<Position>, List<StatedSegment>) {
 }
 
 fn check_segments(rows: [Record], stated: [StatedSegment], positions: [Position]) -> List<Segment> {
-  proved require positions.size == stated.size + 1
+  proved require positions.size == stated.size + 1 and rows.size == 2 * stated.size + 1
+  proved require every i, segment in stated { is_stated(rows[2 * i + 1].cells, segment) }
   claim if succeeds { route.is_charted(positions, result) }
+  claim if succeeds {
+    every i in 0..stated.size {
+      describes_segment(rows[2 * i + 1].cells, result[i], positions[i], positions[i + 1])
+    }
+  }
+
+  claim every list: Route {
+    if describes(rows, list) and positions == list.positions {
+      succeeds and result == list.segments
+    }
+  }
 
   var problems = List<Problem>(), segments = List<Segment>()
   for index, segment in stated {
     invariant if problems.is_empty() {
       segments.size == index and every i in 0..index {
         route.spans(segments[i], positions[i].place, positions[i + 1].place)
+          and describes_segment(rows[2 * i + 1].cells, segments[i], positions[i], positions[i + 1])
+      }
+    }
+
+    invariant every list: Route {
+      if describes(rows, list) and positions == list.positions {
+        problems.is_empty() and segments == list.segments[..index]
       }
     }
 
@@ -133,7 +223,17 @@ fn check_alternation(rows: [Record]) {
   }
 }
 
+spec fn fits(meters: Int?) -> Bool {
+  meters is some(length) and length <= route.max_segment_meters
+}
+
 fn read_segment(row: Record) -> StatedSegment {
+  claim if succeeds { is_stated(row.cells, result) }
+  claim if fits(meters_in(row.cells, 2))
+      and (cell_at(row.cells, 1).is_empty() or fits(meters_in(row.cells, 1))) {
+    succeeds
+  }
+
   too_long = "a segment can't be longer than {route.max_segment_meters.with_commas()} m"
   var distance: RouteMeters? = none
   if not row.cell(1).is_empty() {
@@ -145,7 +245,17 @@ fn read_segment(row: Record) -> StatedSegment {
 }
 
 fn check_segment(row: Record, stated: StatedSegment, from: Position, to: Position) -> Segment {
-  claim if succeeds { route.spans(result, from.place, to.place) }
+  proved require is_stated(row.cells, stated)
+  claim if succeeds {
+    route.spans(result, from.place, to.place) and describes_segment(row.cells, result, from, to)
+  }
+
+  claim every segment: Segment {
+    if route.spans(segment, from.place, to.place)
+        and describes_segment(row.cells, segment, from, to) {
+      succeeds and result == segment
+    }
+  }
 
   charted = earth.distance(from.place, to.place)
   apart = "{from.name} and {to.name} are {charted} m apart"

@@ -39,8 +39,11 @@ pub fn Record.kind(self) -> Text { kind_of(@cells) }
 
 pub fn Record.problem(self, message: Str) -> Problem { Problem { line: @line, message } }
 
-pub fn Record.meters(self, index: Int, what: Str) -> Int {
+pub spec fn meters_in(cells: [Text], index: Size) -> Int? { cell_at(cells, index).parse_digits(10) }
+
+pub fn Record.meters(self, index: Size, what: Str) -> Int {
   claim if succeeds { result >= 0 }
+  claim if meters_in(@cells, index) is some(meters) { succeeds and result == meters } else { fails }
 
   @cell(index).parse_digits(10)
     else fail @problem("{what} must be a whole number of meters, not \"{@cell(index)}\"")

@@ -1,6 +1,6 @@
 // Reads a repair: a cut record, and then the joints and new cable in the same form as a list.
 import ./list_file
-import ./records { Invalid, Problem, Record }
+import ./records { Invalid, Problem, Record, meters_in }
 import ./report
 import ./route { Route }
 import ./splice { Cut, Repair }
@@ -8,8 +8,18 @@ import ./splice { Cut, Repair }
 const cut_form = "cut,SHORE,START,END"
 
 // `list` is the cable that's being repaired, which gives the shores their names.
-pub fn read(bytes: [u8], list: Route) -> Repair {
-  rows = records.read(bytes)
+pub fn read(bytes: [u8], list: Route) -> Repair { from_records(records.read(bytes), list) }
+
+fn from_records(rows: [Record], list: Route) -> Repair {
+  // The repair is what its records say.
+  claim if succeeds {
+    rows.size > 0
+      and list.shore_named(rows[0].cell(1)) == result.cut.shore
+      and meters_in(rows[0].cells, 2) == result.cut.start
+      and meters_in(rows[0].cells, 3) == result.cut.end
+      and list_file.describes(rows[1..], result.laid)
+  }
+
   first = rows.first() else fail records.invalid(none, "a repair must begin with {cut_form}")
   cut = read_cut(first, list) catch problem { fail Invalid { problems: [problem] } }
   Repair { cut, laid: list_file.from_records(rows[1..]) }
