@@ -1,4 +1,6 @@
 // Reads, checks and writes a route position list. README.md describes the format.
+part proofs/list_file
+
 import csv
 import ./earth
 import ./position { Position }
@@ -45,18 +47,88 @@ spec fn is_stated(cells: [Text], stated: StatedSegment) -> Bool {
     }
 }
 
-pub fn read(bytes: [u8]) -> Route { from_records(records.read(bytes)) }
-
-pub fn write(list: Route) -> Text {
-  var writer = csv.Writer.for_programs(',', line_ending: :lf)
-  writer.write_row(list.positions[0].cells)
-  for index, segment in list.segments {
-    cells: List<Text> = ["segment", "{segment.route}", "{segment.cable}"]
-    writer.write_row(cells + segment.notes)
-    writer.write_row(list.positions[index + 1].cells)
+pub fn read(bytes: [u8]) -> Route {
+  claim every list: Route {
+    if is_written(bytes, list) { succeeds and result == list }
   }
 
+  rows = records.read(bytes)
+  prove every list: Route {
+    if is_written(bytes, list) { describes(rows, list) }
+  } by {
+    written_rows_describe(bytes, rows, list)
+  }
+
+  from_records(rows)
+}
+
+// The bytes are the list as CSV.
+pub spec fn is_written(bytes: [u8], list: Route) -> Bool {
+  table = records.table_in(bytes)
+  records.is_plain(bytes)
+    and table.size == 2 * list.segments.size + 1
+    and every i in 0..table.size { records.are_same(row_of(list, i), table[i]) }
+}
+
+spec fn rows_of(list: Route) -> List<List<Text>> {
+  range_list(0, 2 * list.segments.size + 1).map(index => row_of(list, index))
+}
+
+spec fn row_of(list: Route, index: Int) -> List<Text> {
+  if index % 2 == 0 {
+    if list.positions.get(index / 2) is some(position) { position.cells } else { [] }
+  } else {
+    if list.segments.get(index / 2) is some(segment) {
+      ["segment", "{segment.route}", "{segment.cable}"] + segment.notes
+    } else {
+      []
+    }
+  }
+}
+
+pub fn write(list: Route) -> Text {
+  claim is_written(result, list)
+
+  spec rows = rows_of(list)
+  var writer = csv.Writer.for_programs(',', line_ending: :lf)
+  spec empty = writer
+  writer.write_row(list.positions[0].cells)
+  proof csv.written_table_grows(writer.pending_text(), "", rows, 0, empty)
+  for index, segment in list.segments {
+    invariant not writer.escapes_formulas() and writer.separator_byte() == ','
+    invariant csv.is_written_table(writer.pending_text(), rows[..2 * index + 1], ',', false)
+
+    cells: List<Text> = ["segment", "{segment.route}", "{segment.cable}"]
+    spec first = writer
+    writer.write_row(cells + segment.notes)
+    proof csv.written_table_grows(
+      writer.pending_text(),
+      first.pending_text(),
+      rows,
+      2 * index + 1,
+      first,
+    )
+    spec second = writer
+    writer.write_row(list.positions[index + 1].cells)
+    proof csv.written_table_grows(
+      writer.pending_text(),
+      second.pending_text(),
+      rows,
+      2 * index + 2,
+      second,
+    )
+  }
+
+  proof written_table_is_list(writer.pending_text(), list)
   writer.take_text()
+}
+
+// Whatever list is written passes `check`, and reads back as the same list. This isn't a lemma,
+// because a lemma would have to show that reading can't run out of memory.
+pub fn reads_back(list: Route) -> Bool {
+  claim succeeds and result
+
+  read(write(list)) == list
 }
 
 // Each stage reports all that it finds, and runs only if the one before it found nothing.

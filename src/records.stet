@@ -1,5 +1,6 @@
 // The CSV records that the tool's files are made of, and the mistakes that are found in them.
 import csv
+import system
 
 pub data Record { line: Int, cells: List<Text> }
 
@@ -13,11 +14,48 @@ pub fn invalid(line: Int?, message: Str) -> Invalid {
   Invalid { problems: [Problem { line, message }] }
 }
 
+// The cells of a CSV file, by the definition in the csv library.
+pub spec fn table_in(bytes: [u8]) -> List<List<List<u8>>> { csv.table_of(bytes, ',') }
+
+// The bytes are valid CSV, and have no byte-order mark or row that starts with a blank cell.
+pub spec fn is_plain(bytes: [u8]) -> Bool {
+  is_utf8(bytes)
+    and not bytes.starts_with("\u{feff}")
+    and csv.is_table(bytes, ',', system.no_limit)
+    and every row in table_in(bytes) { row.size > 0 and not is_blank_cell(row[0]) }
+}
+
+pub spec fn is_blank_cell(cell: [u8]) -> Bool {
+  every char in utf8_chars(cell) { is_blank_char(char) }
+}
+
+pub spec fn are_same(cells: [Text], row: [List<u8>]) -> Bool {
+  cells.size == row.size and every i in 0..row.size { cells[i].bytes == row[i] }
+}
+
 // Leaves out blank lines, and the rows of empty cells that a spreadsheet writes for them.
 pub fn read(bytes: [u8]) -> List<Record> {
+  // A plain file, such as one that this tool wrote, is read cell for cell.
+  claim if is_plain(bytes) {
+    succeeds
+      and result.size == table_in(bytes).size
+      and every i in 0..result.size { are_same(result[i].cells, table_in(bytes)[i]) }
+  }
+
   text = bytes.utf8() else fail invalid(none, "the file isn't UTF-8 text")
   var reader = csv.reader(text, ','), found = List<Record>()
   while reader.next() catch e { fail invalid(e.line, "{e.kind.message()}") } {
+    invariant not reader.has_failed()
+      and reader.names.is_empty()
+      and reader.max_cells == system.no_limit
+    invariant reader.separator_byte() == ',' and not reader.is_exact()
+    invariant if is_plain(bytes) {
+      found.size <= table_in(bytes).size
+        and csv.is_table(reader.remaining(), ',', system.no_limit)
+        and table_in(reader.remaining()) == table_in(bytes)[found.size..]
+        and every i in 0..found.size { are_same(found[i].cells, table_in(bytes)[i]) }
+    }
+
     if not reader.row.all(cell => cell.is_blank()) {
       found.push(Record { line: reader.line, cells: reader.row })
     }

@@ -1,0 +1,57 @@
+part of list_file
+
+// Lemmas for the claim that a written list reads back.
+
+proof fn written_table_is_list(bytes: [u8], list: Route) {
+  require is_utf8(bytes) and csv.is_written_table(bytes, rows_of(list), ',', false)
+  claim is_written(bytes, list)
+
+  csv.written_table_reads_back(bytes, rows_of(list), ',', false)
+  prove every i in 0..2 * list.segments.size + 1 {
+    row_of(list, i).size > 0 and not records.is_blank_cell(row_of(list, i)[0])
+  } by {
+    if i % 2 == 0 {
+      position_is_not_blank(list.positions[i / 2])
+    } else {
+      prove utf8_chars("segment")[0] == 's'
+    }
+  }
+}
+
+proof fn position_is_not_blank(position: Position) {
+  claim position.cells.size > 0 and not records.is_blank_cell(position.cells[0])
+
+  kind = position.cells[0].trim()
+  prove kind.size == 8 and kind[0].lower_ascii() == 'p'
+  prove utf8_chars(kind)[0] == kind[0]
+  utf8_chars_trimmed(position.cells[0], char => not is_blank_char(char))
+  prove utf8_chars(kind).filter(char => not is_blank_char(char)).size > 0
+}
+
+proof fn written_rows_describe(bytes: [u8], rows: [Record], list: Route) {
+  require is_written(bytes, list) and rows.size == records.table_in(bytes).size
+  require every i in 0..rows.size { records.are_same(rows[i].cells, records.table_in(bytes)[i]) }
+  claim describes(rows, list)
+
+  prove every i in 0..rows.size { rows[i].cells == row_of(list, i) }
+  prove every i in 0..list.segments.size {
+    kind_of(rows[2 * i + 1].cells) == "segment"
+      and describes_segment(
+        rows[2 * i + 1].cells,
+        list.segments[i],
+        list.positions[i],
+        list.positions[i + 1],
+      )
+  } by {
+    meters_read_back(rows[2 * i + 1].cells, 1, Int(list.segments[i].route))
+    meters_read_back(rows[2 * i + 1].cells, 2, list.segments[i].cable)
+  }
+}
+
+proof fn meters_read_back(cells: [Text], index: Size, meters: CableMeters) {
+  require index < cells.size and cells[index] == "{meters}"
+  claim not cell_at(cells, index).is_empty() and meters_in(cells, index) == Int(meters)
+
+  decimal_back(meters)
+  prove cell_at(cells, index) == cells[index]
+}
