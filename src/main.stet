@@ -37,6 +37,10 @@ type Failure =
   | unreadable(Text)
   | unwritten(Text)
 
+// Only `write_list` changes a file, and only `apply_repair` calls it.
+claim never uses files except [files.read, write_list]
+claim never uses write_list except [apply_repair]
+
 fn read_bytes(file: cli.File) -> List<u8> {
   io.reader(file.path()).read_all() catch e { fail Failure.unreadable(e.unquoted()) }
 }
@@ -56,6 +60,16 @@ fn locate(list: Route, shore_name: Str, distance: Int) {
 }
 
 fn write_list(list: Route, out: Path?, inputs: [cli.File]) {
+  // The list is saved in one all-or-nothing step, once each input is known to be another file.
+  claim never uses files except [files.read, io.save_or_print]
+  claim io.save_or_print.calls.size <= 1
+  claim before io.save_or_print(target, _) {
+    target == out
+      and if out is some(path) {
+        every input in inputs { io.is_same_file(path, input.path()) returned false }
+      }
+  }
+
   if out is some(path) and inputs.any(input => io.is_same_file(path, input.path())) {
     fail Failure.unwritten("--out is one of the inputs, which are never overwritten")
   }
@@ -64,6 +78,12 @@ fn write_list(list: Route, out: Path?, inputs: [cli.File]) {
 }
 
 fn apply_repair(list_source: cli.File, repair_source: cli.File, out: Path?) {
+  // Nothing is written but the result of a repair that was accepted, and both files are protected.
+  claim before write_list(written, _, inputs) {
+    inputs == [list_source, repair_source]
+      and any splice.apply(_, _) returned spliced { written == spliced.revised }
+  }
+
   list = read_list(list_source)
   repair = repair_file.read(read_bytes(repair_source), list) catch records.Invalid(e) {
     fail Failure.invalid(repair_source.text(), e.problems)
