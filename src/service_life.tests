@@ -146,6 +146,13 @@ fn expect_faults_on(list: Route, model: Model) {
       found = fault.locate(list, :first, meters) else panic("it's on the cable")
       expect fault.locate(list, :last, model.end().meters - meters) == found
 
+      route = model.spans[index].route
+      from_first =
+        model.spans[..index].sum(span => span.route) + (2 * route * offset + cable) / (2 * cable)
+      expect fault.route_distance_to(list, :first, found.spot) == from_first
+      expect fault.route_distance_to(list, :last, found.spot)
+        == model.spans.sum(span => span.route) - from_first
+
       (start, end) = (direction_of(from.place), direction_of(to.place))
       chord = List.filled_by(3, i => start[i] + (end[i] - start[i]) * F64(offset) / F64(cable))
       size = chord[0].hypot(chord[1]).hypot(chord[2])
@@ -197,7 +204,11 @@ fn follow(sea: Sea, legs: [Leg], jobs: [Job]) -> Int {
     applied.push(repair)
     for earlier in applied {
       if earlier.laid.positions.any(joint => model.marks.any(mark => mark.name == joint.name)) {
-        expect splice.apply(list, earlier) fails _
+        if earlier.cut.end > model.end().meters {
+          expect splice.apply(list, earlier) fails :past_the_shore
+        } else {
+          expect splice.apply(list, earlier) fails :name_in_use(_)
+        }
       }
     }
   }
