@@ -176,7 +176,6 @@ fn read_cells(rows: [Record]) -> (List<Position>, List<StatedSegment>) {
       any position in positions { position.key() == key }
     }
 
-    invariant route.has_unique_names(positions)
     invariant if problems.is_empty() {
       every i, position in positions { position.cells == rows[2 * i].cells }
     }

@@ -213,7 +213,7 @@ pub fn apply(list: Route, repair: Repair) -> Spliced {
 
   claim if succeeds { removes_cut(list, repair.cut, result) }
 
-  // Nothing else is added or changed.
+  // Nothing else is added or changed, but for the route distances of the two stubs.
   claim if succeeds {
     any near in 0..list.segments.size {
       any far in 0..list.segments.size { is_spliced(list, repair, result, near, far) }
@@ -294,7 +294,10 @@ fn replace_stretch(list: Route, start: Int, end: Int, laid: Route) -> Spliced {
     far_segment,
   )
 
+  // The far stub is charted toward its joint, which is against the list's direction.
   proof earth.same_both_ways(list.positions[far.segment + 1].place, laid.shore(:last).place)
+
+  // These two are why the revised list passes `check`.
   proof names_stay_unique(list, laid, near.segment, far.segment)
   proof stays_charted(list, laid, near.segment, far.segment, near_stub, far_stub)
   revised = Route(

@@ -85,7 +85,6 @@ proof fn spot_on_new_cable(revised: Route, repair: Repair, joint: Int, spot: Spo
     prove cable_in(segments[..segment]) + offset == distance
   } else {
     prove segments[segment..] == [segments[segment]] + passed.reversed() + segments[joint..]
-    prove cable_in(passed.reversed()) == cable_in(passed)
     prove cable_in(segments[segment..]) - offset == distance
   }
 
@@ -126,9 +125,6 @@ pub proof fn fault_on_old_cable(
     revised = spliced.revised
     segment = spot.segment
       + if shore is :first { 0 } else { revised.positions.size - list.positions.size }
-    prove if shore is :first {
-      revised.segments[..segment + 1] == list.segments[..segment + 1]
-    }
 
     prove if shore is :last { revised.segments[segment..] == list.segments[spot.segment..] }
     prove revised.positions[segment] == list.positions[spot.segment]

@@ -22,10 +22,7 @@ proof fn position_is_not_blank(position: Position) {
   claim position.cells.size > 0 and not records.is_blank_cell(position.cells[0])
 
   kind = position.cells[0].trim()
-  prove kind.size == 8 and kind[0].lower_ascii() == 'p'
   prove utf8_chars(kind)[0] == kind[0]
-  utf8_chars_trimmed(position.cells[0], char => not is_blank_char(char))
-  prove utf8_chars(kind).filter(char => not is_blank_char(char)).size > 0
 }
 
 proof fn written_rows_describe(bytes: [u8], rows: [Record], list: Route) {
@@ -51,7 +48,4 @@ proof fn written_rows_describe(bytes: [u8], rows: [Record], list: Route) {
 proof fn meters_read_back(cells: [Text], index: Size, meters: CableMeters) {
   require index < cells.size and cells[index] == "{meters}"
   claim not cell_at(cells, index).is_empty() and meters_in(cells, index) == Int(meters)
-
-  decimal_back(meters)
-  prove cell_at(cells, index) == cells[index]
 }
