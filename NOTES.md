@@ -1,6 +1,7 @@
 # Notes
 
 ## Open questions
+- **Should a list remember the repairs that have been cut out of it?** Today it doesn't, so rule 6 has a hole. A repair is recognized by its positions' names. Once later repairs have removed all of those, its old file is accepted again if the cable reaches its joints, and every fault beyond it is then misplaced. Closing that needs a history in the list's format, such as a note of the removed names.
 - **May a repair leave the cable no longer than it was?** SPEC.md says that every repair adds slack, but cutting out an old repair's loop could shorten the cable. Such a repair is applied, with a warning.
 - **May a segment have no slack?** SPEC.md says that cable length exceeds route distance. Equal lengths are accepted, as on a stretch over land. Less cable than route is refused.
 - **What do the operator's files look like?** SPEC.md gives no format, so the lists and repairs are CSV, with coordinates in decimal degrees.
@@ -10,9 +11,11 @@
 2. Positions outside the repair never move, on the chart or along the cable from their own shore.
 3. A fault is located by cable length, including slack, and never by route distance.
 4. A fault is in the same place whichever shore it was measured from.
-5. No list is accepted or written unless its positions and segments alternate, and each segment has enough cable for its route.
-6. A repair is never applied twice.
+5. No list is accepted or written unless its positions and segments alternate, its names are unique, and each segment has enough cable for its route and a route distance that agrees with the chart.
+6. A repair is never applied twice. The first open question has the one known exception.
 7. The old list is never overwritten, and the revised one is never left half written.
+8. A repair's first joint is START meters of cable from the cut's shore, its segments go in whole and in order, and the positions in the cut are gone.
+9. A repair is refused only if its file has a mistake, its cut is off the cable, it reuses a name, or the old cable can't reach a joint.
 
 ## Other rules
 - A position exactly at either end of a cut is removed, and the joint takes its place. A shore is never removed: a cut that reaches one leaves a segment of 0 m between it and the joint.

@@ -46,15 +46,33 @@ START and END are meters of the old cable from SHORE, and the positions are list
 
 ## What's proved, and what's tested
 
-Proved, for every list and every repair that's accepted:
+Proved, for every list and every repair:
+- A repair is accepted if and only if its cut is on the cable, its names are new, and the old cable that's left reaches its joints, within 1% plus 20 m.
 - The new cable length is the old one, minus what was removed, plus what was inserted.
-- Both shores, and every position outside the cut, are unchanged. So is each segment between such a position and its own shore.
-- Each of the repair's positions is in the revised list, and none has a name from the old list. So a repair is refused on the list that it produced.
+- The first joint is START meters of cable from the cut's shore. The rest of the repair follows it, whole and in order.
+- The positions in the cut are gone, and nothing but the repair is added. What's left of a cut segment has just the cable that wasn't cut out, and keeps its notes.
+- Both shores, and every position outside the cut, are unchanged, down to the cells that are written. So is each segment between such a position and its own shore.
+- A repair is refused on any list that has one of its names, such as the list that it produced. That stops once later repairs have cut out all of its positions (see NOTES.md).
+
+Proved, for the files:
+- A list's records are accepted if and only if they alternate, their cells can be read, the names are unique, and each segment has enough cable and a route distance that agrees with the chart. The list is then just what they say.
+- A repair that's read has the shore, the cut and the new cable that its records say.
+- The text of every list that's written passes `check`, and reads back as the same list.
+- No file is changed but by saving the result of an accepted repair, after the system has said that the output is neither of the inputs.
 
 Proved, for every fault distance:
 - It's located if and only if it's on the cable, in the segment and at the point that's exactly that much cable from the shore.
-- The estimate is the same from both shores.
+- The estimate is the same from both shores, and a shore's name chooses that shore.
+- After a repair, a fault inside a new segment is placed between that segment's own positions, by its cable length. One inside a segment that ends short of the cut is placed where it was, at the same distance from its own shore.
 
-Every list that's built is checked to alternate, and to have no less cable than route in any segment.
+The proofs are about runs that finish, so they don't rule out a panic or running out of memory. They take these jobs as given, which are only tested:
+- Distances on the earth, and the coordinates of a point part way along a segment.
+- What a cell means as a name, as degrees or as a kind of record, and which names count as the same.
 
-Only tested: reading and writing the files, the printed reports, distances and coordinates on the earth, route distances, that a good repair is accepted, the order of its joints and the split of the segments that it cuts, that inputs are never overwritten, and that a crash can't leave the revised list half saved.
+Also only tested:
+- Reading a file that has a byte-order mark or rows of blank cells, and that a well-formed repair file is read.
+- That a cut segment's route distance is exactly the charted one. It's proved to be within the tolerance.
+- That the commands pass on the right files, numbers and text, the printed reports and their route distances, the messages, and the exit codes.
+- That a link to an input counts as that input, and that a crash can't leave the revised list half saved.
+
+src/service_life.tests compares the tool with a plain model on cables that bend, through up to six repairs that are laid off the line and cut into each other.
