@@ -167,6 +167,25 @@ test "a refused repair writes nothing" with scenarios {
   })
 }
 
+// As CSV, all that's between the two ditto marks is one note, which would hide RB2 and 1,400 m.
+test "ditto marks don't hide a repair's cable" with scenarios {
+  with_tool(() => {
+    lines = [
+      "cut,St Thomas,31800,32800",
+      "position,RJ1,18.0692,-64.9355",
+      "segment,,1500,spare lightweight",
+      "position,RB1,18.0690,-64.9230",
+      `segment,,1700,"`,
+      "position,RB2,18.0610,-64.9230",
+      `segment,,1400,"`,
+      "position,RJ2,18.0605,-64.9344",
+    ]
+    write_file("ditto.csv", lines.join("\n"))
+    expect run_command("splice cable.csv ditto.csv -o out")
+      == refused(1, ["ditto.csv:5: a quote opens a note that runs on into the records below"])
+  })
+}
+
 test "a repair that adds no cable is applied with a warning" with scenarios {
   with_tool(() => {
     joints = "position,X,17.9590,-64.9212\nsegment,,2100\nposition,Y,17.9410,-64.9205\n"
