@@ -102,6 +102,47 @@ test "a damaged list is read or refused, and never panics" (at: u16, byte: u8?) 
   _ = read(bytes) catch e { expect not e.problems.is_empty() }
 }
 
+// What a person might type after a record, with no thought for CSV's quoting.
+table TypedNote | text: Str {
+  nothing       | ""
+  plain         | ",buried"
+  ditto         | `,"`
+  second_ditto  | `,450,"`
+  quoted        | `,"rock, then sand"`
+  unclosed      | `,"rock`
+  inches        | `,duct of 6"`
+  doubled       | `,""`
+}
+
+table Spelling | position: Str | segment: Str {
+  lower        | "position"    | "segment"
+  capital      | "Position"    | "SEGMENT"
+  indented     | "  position " | "\tsegment"
+}
+
+// All the positions are in one place, so the chart can't give away a missing line.
+test "whatever notes are typed, a list that's accepted has every line" (
+  first: TypedNote,
+  rest: List<(TypedNote, TypedNote)>,
+  spelling: Spelling,
+  is_crlf: Bool,
+) {
+  var lines: List<Text> = ["position,P0,18,-65{first.text}"]
+  for index, (on_segment, on_position) in rest {
+    lines.push("{spelling.segment},,100{on_segment.text}")
+    lines.push("{spelling.position},P{index + 1},18,-65{on_position.text}")
+  }
+
+  list = read(lines.join(if is_crlf { "\r\n" } else { "\n" })) catch _ { return }
+  expect list.positions.size == rest.size + 1 and list.cable_length() == 100 * rest.size
+}
+
+test "a note may have several lines" {
+  note = "Surveyed in 2019.\nPosition, depth, and armor unconfirmed.\nsegment\n1,2,3"
+  list = read("{west},\"{note}\"\nsegment,1113,1150,\"{note}\"\n{east}")
+  expect list.positions[0].cells[4] == note and list.segments[0].notes == [note]
+}
+
 test "a list is written as it was read, with its coordinates' digits and its notes" {
   text =
     "position,\"A, west\",0.000000041,-66.00,\"a \"\"b\"\"\"\nsegment,1113,1150,DA,,x\n{east}\n"
