@@ -24,6 +24,7 @@
 - If cable falls short of a charted distance by no more than 1% plus 20 m, it's taken to lie straight, and its route distance is set to its length.
 - A fault's estimate spreads a segment's slack evenly along the great circle between its ends. It's printed to six decimal places.
 - Names are compared without regard to case or to spaces around them, and can't have control characters.
+- A quoted note may have several lines. It's refused if a later one reads as a record, with `position` or `segment` in its first cell and a number in its third, since that's what two ditto marks make.
 - A segment is at most 1,000,000,000 m long.
 - A list's mistakes are reported in stages: the order of its records, then their cells, and then their lengths. A stage runs only if the one before it found nothing.
 - The revised list keeps each position's cells as they were written. It has LF line endings, no blank lines, and every route distance filled in.

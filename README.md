@@ -29,7 +29,7 @@ A list is a CSV file of alternating records. Its first and last positions are th
 
 - `position,NAME,LATITUDE,LONGITUDE` has a unique name, and WGS 84 decimal degrees. South and west are negative.
 - `segment,ROUTE,CABLE` needs at least as much cable as route. ROUTE has to be within 1% plus 20 m of the distance between the segment's ends. Leave it empty to have it worked out.
-- Any further cells, such as a depth or a cable type, are notes, and are kept.
+- Any further cells, such as a depth or a cable type, are notes, and are kept. A `"` is a CSV quote, so it can't be used as a ditto mark.
 
 ## A repair
 
@@ -55,7 +55,7 @@ Proved, for every list and every repair:
 - A repair is refused on any list that has one of its names, such as the list that it produced. That stops once later repairs have cut out all of its positions (see NOTES.md).
 
 Proved, for the files:
-- A list's records are accepted if and only if they alternate, their cells can be read, the names are unique, and each segment has enough cable and a route distance that agrees with the chart. The list is then just what they say.
+- A list's records are accepted if and only if they alternate, their cells can be read, no note hides a record, the names are unique, and each segment has enough cable and a route distance that agrees with the chart. The list is then just what they say.
 - A repair that's read has the shore, the cut and the new cable that its records say.
 - The text of every list that's written passes `check`, and reads back as the same list.
 - No file is changed but by saving the result of an accepted repair, after the system has said that the output is neither of the inputs.
@@ -67,7 +67,7 @@ Proved, for every fault distance:
 
 The proofs are about runs that finish, so they don't rule out a panic or running out of memory. They take these jobs as given, which are only tested:
 - Distances on the earth, and the coordinates of a point part way along a segment.
-- What a cell means as a name, as degrees or as a kind of record, and which names count as the same.
+- What a cell means as a name, as degrees or as a kind of record, which notes hide a record, and which names count as the same.
 
 Also only tested:
 - Reading a file that has a byte-order mark or rows of blank cells, and that a well-formed repair file is read.

@@ -5,10 +5,10 @@ import csv
 import ./earth
 import ./position { Position }
 import ./records { Invalid, Problem, Record, cell_at, kind_of, meters_in }
-import ./route { CableMeters, Route, RouteMeters, Segment }
+import ./route { CableMeters, Notes, Route, RouteMeters, Segment }
 
 // A segment as it's written, before it has been checked against the positions at its ends.
-data StatedSegment { route: RouteMeters?, cable: CableMeters, notes: List<Text> }
+data StatedSegment { route: RouteMeters?, cable: CableMeters, notes: Notes }
 
 // The records say just what the list does.
 pub spec fn describes(rows: [Record], list: Route) -> Bool {
@@ -301,7 +301,8 @@ spec fn fits(meters: Int?) -> Bool {
 fn read_segment(row: Record) -> StatedSegment {
   claim if succeeds { is_stated(row.cells, result) }
   claim if fits(meters_in(row.cells, 2))
-      and (cell_at(row.cells, 1).is_empty() or fits(meters_in(row.cells, 1))) {
+      and (cell_at(row.cells, 1).is_empty() or fits(meters_in(row.cells, 1)))
+      and not records.hides_record(row.cells[3..]) {
     succeeds
   }
 
@@ -312,7 +313,8 @@ fn read_segment(row: Record) -> StatedSegment {
   }
 
   cable = CableMeters.of(row.meters(2, "cable length")) else fail row.problem(too_long)
-  StatedSegment { route: distance, cable, notes: copy row.cells[3..] }
+  notes = Notes.of(copy row.cells[3..]) else fail row.problem(records.runaway_note)
+  StatedSegment { route: distance, cable, notes }
 }
 
 fn check_segment(row: Record, stated: StatedSegment, from: Position, to: Position) -> Segment {

@@ -149,7 +149,7 @@ test "a list is written as it was read, with its coordinates' digits and its not
   expect write(read(text)) == text
 }
 
-test "any notes survive being written" (notes: List<Text>) {
+test "any notes survive being written" (notes: Notes) {
   plain = read("{west}\nsegment,1113,1150\n{east}")
   list = Route(plain.positions, [Segment { ..plain.segments[0], notes }])
   expect read(write(list)) == list

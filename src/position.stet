@@ -2,7 +2,7 @@
 // and what it writes can't come apart.
 import unicode
 import ./earth { Degrees, Latitude, Longitude, Place }
-import ./records { Record, cell_at, kind_of }
+import ./records { Record, cell_at, hides_record, kind_of }
 
 pub type Position {
   pub readonly name: Text,
@@ -13,6 +13,7 @@ pub type Position {
   // The cells that are written say this name and this place.
   claim kind_of(@cells) == "position" and name_in(@cells) == @name
   claim latitude_in(@cells) == @place.latitude and longitude_in(@cells) == @place.longitude
+  claim not hides_record(@cells)
 
 // Two positions have the same name if they have the same key.
 pub fn Position.key(self) -> Text { unicode.name_key(@name) }
@@ -33,6 +34,7 @@ pub fn Position.read(row: Record) -> Position {
   longitude = longitude_in(row.cells) else fail row.problem(
     "longitude must be decimal degrees from -180 to 180, not \"{row.cell(3)}\""
   )
+  if hides_record(row.cells) { fail row.problem(records.runaway_note) }
   Position { name, place: Place { latitude, longitude }, cells: row.cells }
 }
 

@@ -71,6 +71,20 @@ pub fn cell_at(cells: [Text], index: Int) -> Str {
 
 pub fn kind_of(cells: [Text]) -> Text { cell_at(cells, 0).lower_ascii() }
 
+// CSV reads all that's between two stray quotes, such as ditto marks, as one cell. So a note may
+// have several lines, but no later one may be a record.
+pub fn hides_record(cells: [Text]) -> Bool {
+  cells.any(cell => cell.cut('\n').1 is some(rest) and rest.lines().any(looks_like_record))
+}
+
+// Both kinds of record have a number in their third cell, which prose is unlikely to.
+fn looks_like_record(line: Str) -> Bool {
+  cells: List<Text> = line.split(',').map(cell => Text(cell))
+  kind_of(cells) is "position" | "segment" and cell_at(cells, 2).to_float() is not none
+}
+
+pub const runaway_note = "a quote opens a note that runs on into the records below"
+
 pub fn Record.cell(self, index: Int) -> Str { cell_at(@cells, index) }
 
 pub fn Record.kind(self) -> Text { kind_of(@cells) }

@@ -2,6 +2,7 @@
 import unicode
 import ./earth { Place }
 import ./position { Position }
+import ./records
 
 // This is 25 times round the earth. It's only here so that lengths add up without overflow.
 pub const max_segment_meters = 1_000_000_000
@@ -12,8 +13,9 @@ pub type CableMeters = Int where 0 <= it <= max_segment_meters
 // A distance over the chart. It's a distinct type, so that it can't be used as a length of cable.
 pub type RouteMeters = distinct Int where 0 <= it <= 1_000_000_000
 
-pub data Segment { route: RouteMeters, cable: CableMeters, notes: List<Text> }
-  where Int(route) <= cable
+pub type Notes = List<Text> where not records.hides_record(it)
+
+pub data Segment { route: RouteMeters, cable: CableMeters, notes: Notes } where Int(route) <= cable
 
 // Segment i runs from position i to position i + 1. The first and last positions are the shores.
 pub type Route { pub readonly positions: List<Position>, pub readonly segments: List<Segment> }
@@ -84,7 +86,7 @@ pub spec fn reaches(from: Place, to: Place, cable: Int) -> Bool {
 
 // Returns a segment whose route distance comes from the chart, or none if its cable can't reach. If
 // the cable only reaches within the chart's tolerance, it's taken to lie straight, with no slack.
-pub fn charted_segment(from: Place, to: Place, cable: CableMeters, notes: [Text]) -> Segment? {
+pub fn charted_segment(from: Place, to: Place, cable: CableMeters, notes: Notes) -> Segment? {
   claim (result is not none) == reaches(from, to, cable)
   claim if result is some(segment) {
     segment.cable == cable
@@ -95,7 +97,7 @@ pub fn charted_segment(from: Place, to: Place, cable: CableMeters, notes: [Text]
 
   charted = earth.distance(from, to)
   route = RouteMeters(min(charted, cable))
-  if agrees_with_chart(route, charted) { Segment { route, cable, notes: copy notes } } else { none }
+  if agrees_with_chart(route, charted) { Segment { route, cable, notes } } else { none }
 }
 
 pub type Shore = first | last
