@@ -45,3 +45,9 @@ code=0
 [ "$code" = 3 ]
 grep -q 'never overwritten' err
 cmp original.csv long.csv
+
+# Nor does sending standard output to it.
+code=0
+"$PROGRAM" splice long.csv repair.csv >> long.csv 2> err || code=$?
+cmp original.csv long.csv
+[ "$code" = 3 ]
