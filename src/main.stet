@@ -59,6 +59,8 @@ fn locate(list: Route, shore_name: Str, distance: Int) {
   Console.print(report.estimate(list, shore, distance, found))
 }
 
+fn stdout_path() -> Path { "/dev/stdout" }
+
 fn write_list(list: Route, out: Path?, inputs: [cli.File]) {
   // The list is saved in one all-or-nothing step, once each input is known to be another file.
   claim never uses files except [files.read, io.save_or_print]
@@ -67,6 +69,9 @@ fn write_list(list: Route, out: Path?, inputs: [cli.File]) {
     target == out
       and if out is some(path) {
         every input in inputs { io.is_same_file(path, input.path()) returned false }
+      } else {
+        (every input in inputs { io.is_same_file(stdout_path(), input.path()) returned false })
+          or any io.stat(path) returned stat { path == stdout_path() and stat?.kind != :file }
       }
   }
 

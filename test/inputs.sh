@@ -1,0 +1,39 @@
+#!/bin/sh
+# No command's output goes into one of its inputs, by any name or redirection.
+set -eu
+
+printf '%s\n' position,A,0,0 segment,111,115 position,B,0,0.001 > list.csv
+printf '%s\n' cut,A,50,60 position,X,0,0.0004 segment,,90 position,Y,0,0.0005 > repair.csv
+for input in list repair; do
+  cp $input.csv $input.original
+  ln $input.csv $input.hard
+  ln -s $input.csv $input.soft
+done
+
+expect_refused() {
+  echo "trying $1"
+  code=0
+  eval "\"\$PROGRAM\" $1" 2> err || code=$?
+  cmp list.original list.csv
+  cmp repair.original repair.csv
+  [ "$code" = 3 ]
+  grep -q 'is one of the inputs' err
+}
+
+for name in csv hard soft; do
+  for redirection in '>>' '1<>'; do
+    expect_refused "check list.csv $redirection list.$name"
+    expect_refused "locate list.csv 5 --from A $redirection list.$name"
+  done
+
+  for way in '>>' '1<>' '-o' '-o /dev/stdout >>'; do
+    expect_refused "splice list.csv repair.csv $way list.$name"
+    expect_refused "splice list.csv repair.csv $way repair.$name"
+    expect_refused "splice /dev/stdin repair.csv < list.csv $way list.$name"
+  done
+done
+
+# Any other file takes the output.
+"$PROGRAM" splice list.csv repair.csv >> revised.csv 2> err
+"$PROGRAM" check revised.csv >> out
+grep -qx 'cable length: 195 m' out
