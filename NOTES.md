@@ -28,4 +28,4 @@
 - A segment is at most 1,000,000,000 m long.
 - A list's mistakes are reported in stages: the order of its records, then their cells, and then their lengths. A stage runs only if the one before it found nothing.
 - The revised list keeps each position's cells as they were written. It has LF line endings, no blank lines, and every route distance filled in.
-- `-o` replaces an existing file, unless that's the list or the repair.
+- `-o` replaces an existing file, unless that's the list or the repair. No command prints into one of its inputs either, as after `>> LIST`. But `> LIST` empties the list before the tool starts.

@@ -17,7 +17,7 @@ Build it with `stet build`, which writes tmp/main, and then try it:
       positions removed: none
       positions inserted: RJ1, RB1, RJ2
 
-It exits with 1 if a list, a repair, a shore or a distance is refused, with 2 for a wrong command line or a file that can't be read, and with 3 if the revised list couldn't be written.
+It exits with 1 if a list, a repair, a shore or a distance is refused, with 2 for a wrong command line or a file that can't be read, and with 3 if the revised list couldn't be written, or the output would go into one of the inputs.
 
 ## A list
 

@@ -51,34 +51,54 @@ fn read_list(file: cli.File) -> Route {
   }
 }
 
-fn locate(list: Route, shore_name: Str, distance: Int) {
+fn stdout_path() -> Path { "/dev/stdout" }
+
+// With no `out`, the output is standard output, which is a file too after `>> FILE`. A terminal
+// isn't a file, so it may be both an input and the output.
+fn protect_inputs(inputs: [cli.File], out: Path?) {
+  claim if succeeds {
+    if out is some(path) {
+      every input in inputs { io.is_same_file(path, input.path()) returned false }
+    } else {
+      (every input in inputs { io.is_same_file(stdout_path(), input.path()) returned false })
+        or any io.stat(path) returned stat { path == stdout_path() and stat?.kind != :file }
+    }
+  }
+
+  if out is none and io.stat(stdout_path())?.kind != :file { return }
+
+  target = out else stdout_path()
+  if inputs.any(input => io.is_same_file(target, input.path())) {
+    name = if out is none { "standard output" } else { "--out" }
+    fail Failure.unwritten("{name} is one of the inputs, which are never overwritten")
+  }
+}
+
+fn print_report(text: Str, source: cli.File) {
+  claim before Console.print(_) { protect_inputs([source], none) returned _ }
+
+  protect_inputs([source], none) catch io.Error(e) { fail Failure.unwritten(e.unquoted()) }
+  Console.print(text)
+}
+
+fn locate(source: cli.File, shore_name: Str, distance: Int) {
+  list = read_list(source)
   shore =
     list.shore_named(shore_name) else fail Failure.refused(report.not_a_shore(list, shore_name))
   found = fault.locate(list, shore, distance)
     else fail Failure.refused(report.off_the_cable(list, distance))
-  Console.print(report.estimate(list, shore, distance, found))
+  print_report(report.estimate(list, shore, distance, found), source)
 }
-
-fn stdout_path() -> Path { "/dev/stdout" }
 
 fn write_list(list: Route, out: Path?, inputs: [cli.File]) {
   // The list is saved in one all-or-nothing step, once each input is known to be another file.
   claim never uses files except [files.read, io.save_or_print]
   claim io.save_or_print.calls.size <= 1
   claim before io.save_or_print(target, _) {
-    target == out
-      and if out is some(path) {
-        every input in inputs { io.is_same_file(path, input.path()) returned false }
-      } else {
-        (every input in inputs { io.is_same_file(stdout_path(), input.path()) returned false })
-          or any io.stat(path) returned stat { path == stdout_path() and stat?.kind != :file }
-      }
+    target == out and protect_inputs(inputs, out) returned _
   }
 
-  if out is some(path) and inputs.any(input => io.is_same_file(path, input.path())) {
-    fail Failure.unwritten("--out is one of the inputs, which are never overwritten")
-  }
-
+  protect_inputs(inputs, out)
   io.save_or_print(out, add => add(list_file.write(list)))
 }
 
@@ -106,9 +126,12 @@ fn apply_repair(list_source: cli.File, repair_source: cli.File, out: Path?) {
 }
 
 fn run(command: Command) {
+  // Nothing is printed but by the two functions that protect the inputs.
+  claim never uses Stdout except [print_report, write_list]
+
   match command {
-    :check(list) => Console.print(report.summary(read_list(list)))
-    :locate(list, meters, options) => locate(read_list(list), options.from, meters)
+    :check(list) => print_report(report.summary(read_list(list)), list)
+    :locate(list, meters, options) => locate(list, options.from, meters)
     :splice(list, repair, options) => apply_repair(list, repair, options.out?.path())
   }
 }
