@@ -69,6 +69,12 @@ test "a file must be CSV text" {
   expect read([0xff]) fails Invalid { .. }
 }
 
+test "a name that's only invisible spaces is no name" {
+  name = each("\u{a0}", "\u{200b}", " \u{3000} \u{feff}")
+  expect problems_in([west, "segment,1113,1150", "position,{name},0,-65.99"])
+    == ["3: a position needs a name, with no control characters"]
+}
+
 test "a name is used once, in any case" {
   expect problems_in([west, "segment,1113,1150", "position,a,0,-65.99"])
     == ["3: the name a is already used on line 1"]
