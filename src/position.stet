@@ -40,7 +40,7 @@ pub fn Position.read(row: Record) -> Position {
 
 fn name_in(cells: [Text]) -> Text? {
   name = cell_at(cells, 1)
-  if name.is_empty() or name.chars.any(char => char.is_unsafe_to_print() or char is '\n' | '\t') {
+  if name.is_blank() or name.chars.any(char => char.is_unsafe_to_print() or char is '\n' | '\t') {
     return none
   }
 
