@@ -2,7 +2,10 @@
 
 ## Open questions
 - **Should a list remember the repairs that have been cut out of it?** Today it doesn't, so rule 6 has a hole. A repair is recognized by its positions' names. Once later repairs have removed all of those, its old file is accepted again if the cable reaches its joints, and every fault beyond it is then misplaced. Closing that needs a history in the list's format, such as a note of the removed names.
-- **May a repair leave the cable no longer than it was?** SPEC.md says that every repair adds slack, but cutting out an old repair's loop could shorten the cable. Such a repair is applied, with a warning.
+- **Should a file say where it ends?** Today a file that's cut short after a position is accepted, with that position as its shore or final joint. The first four lines of examples/repair.csv insert 2,300 m, and not 4,600 m. A closing record with the total length of cable would catch that, and a mistyped length too.
+- **Should a segment's slack, or a joint's distance from its end of the cut, have a limit?** Today the cable only has to be long enough. So 266800 typed for 26680 passes `check`, and a short repair is accepted with its joints in the wrong order. A limit could refuse a real bight.
+- **Is `segment,,2,300` a mistake for 2,300 m?** Today it's 2 m with the note 300, which could be a depth. The chart gives it away unless the segment's ends are within about 20 m, as a clean break's joints may be. Refusing it would also refuse a short segment with such a depth.
+- **May a repair leave the cable no longer than it was?** SPEC.md says that every repair adds slack, but cutting out an old repair's loop could shorten the cable. Such a repair is applied, with a warning. One that adds cable, but even more route, leaves less slack and gets no warning.
 - **May a segment have no slack?** SPEC.md says that cable length exceeds route distance. Equal lengths are accepted, as on a stretch over land. Less cable than route is refused.
 - **What do the operator's files look like?** SPEC.md gives no format, so the lists and repairs are CSV, with coordinates in decimal degrees.
 
@@ -13,7 +16,7 @@
 4. A fault is in the same place whichever shore it was measured from.
 5. No list is accepted or written unless its positions and segments alternate, its names are unique, and each segment has enough cable for its route and a route distance that agrees with the chart.
 6. A repair is never applied twice. The first open question has the one known exception.
-7. The old list is never overwritten, and the revised one is never left half written.
+7. The old list is never overwritten or added to, and the revised one is never left half written.
 8. A repair's first joint is START meters of cable from the cut's shore, its segments go in whole and in order, and the positions in the cut are gone.
 9. A repair is refused only if its file has a mistake, its cut is off the cable, it reuses a name, or the old cable can't reach a joint.
 

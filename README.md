@@ -58,12 +58,14 @@ Proved, for the files:
 - A list's records are accepted if and only if they alternate, their cells can be read, no note hides a record, the names are unique, and each segment has enough cable and a route distance that agrees with the chart. The list is then just what they say.
 - A repair that's read has the shore, the cut and the new cable that its records say.
 - The text of every list that's written passes `check`, and reads back as the same list.
-- No file is changed but by saving the result of an accepted repair, after the system has said that the output is neither of the inputs.
+- Nothing is saved but the result of an accepted repair. No list or report is saved or printed until the system has said that its file isn't one of the inputs.
 
 Proved, for every fault distance:
 - It's located if and only if it's on the cable, in the segment and at the point that's exactly that much cable from the shore.
 - The estimate is the same from both shores, and a shore's name chooses that shore.
 - After a repair, a fault inside a new segment is placed between that segment's own positions, by its cable length. One inside a segment that ends short of the cut is placed where it was, at the same distance from its own shore.
+
+The proofs take a file's records at their word. A file that's cut short after a position, or has a length that's too long, can still be accepted (see NOTES.md).
 
 The proofs are about runs that finish, so they don't rule out a panic or running out of memory. They take these jobs as given, which are only tested:
 - Distances on the earth, and the coordinates of a point part way along a segment.
@@ -73,6 +75,6 @@ Also only tested:
 - Reading a file that has a byte-order mark or rows of blank cells, and that a well-formed repair file is read.
 - That a cut segment's route distance is exactly the charted one. It's proved to be within the tolerance.
 - That the commands pass on the right files, numbers and text, the printed reports and their route distances, the messages, and the exit codes.
-- That a link to an input counts as that input, and that a crash can't leave the revised list half saved.
+- That a link or a redirection to an input counts as that input, and that a crash can't leave the revised list half saved.
 
 src/service_life.tests compares the tool with a plain model on cables that bend, through up to six repairs that are laid off the line and cut into each other.
