@@ -186,6 +186,18 @@ test "ditto marks don't hide a repair's cable" with scenarios {
   })
 }
 
+// The joints are at one place, so the chart can't show that 2 m is too little.
+test "a comma in a cable length doesn't turn 2,300 m into 2 m" with scenarios {
+  with_tool(() => {
+    joints = "position,RJ1,18.0650,-64.9350\nsegment,,2,300\nposition,RJ2,18.0650,-64.9350\n"
+    write_file("comma.csv", "cut,St Thomas,32280,32280\n{joints}")
+    expect run_command("splice cable.csv comma.csv -o out") == refused(1, [
+      "comma.csv:3: 2,300 looks like a comma in a number. If 300 is a note, filling in ROUTE keeps it as one",
+    ])
+    expect read_file("out") is none
+  })
+}
+
 test "a repair that adds no cable is applied with a warning" with scenarios {
   with_tool(() => {
     joints = "position,X,17.9590,-64.9212\nsegment,,2100\nposition,Y,17.9410,-64.9205\n"
