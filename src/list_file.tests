@@ -143,6 +143,38 @@ test "whatever notes are typed, a list that's accepted has every line" (
   expect list.positions.size == rest.size + 1 and list.cable_length() == 100 * rest.size
 }
 
+// From 100,000 m on, a comma passes, since the digits before it are a likely length themselves.
+type GroupedMeters = Int where 1000 <= it < 100_000
+
+// Both ends are in one place, so the chart can't give away a short length.
+fn coil(segment: Str) -> List<Text> { ["position,A,18,-65", segment, "position,B,18,-65"] }
+
+test "a cable length that's typed with a comma is never read as another length" (
+  meters: GroupedMeters,
+  note: TypedNote,
+  spelling: Spelling,
+) {
+  typed = meters.with_commas().replace(",", each(",", ", "))
+  lines = coil("{spelling.segment},{each("", " ")},{typed}{note.text}")
+  list = read(lines.join("\n")) catch _ { return }
+  expect list.cable_length() == meters
+}
+
+test "any other number after a cable length is a note" {
+  (cells, cable, note) = each(
+    ("0,2,300", 2, "300"),
+    (",100,300", 100, "300"),
+    (",002,300", 2, "300"),
+    (",2,30", 2, "30"),
+    (",2,3000", 2, "3000"),
+    (",2,-30", 2, "-30"),
+    (",2,30m", 2, "30m"),
+    (",2,,300", 2, ""),
+  )
+  segment = read(coil("segment,{cells}").join("\n")).segments[0]
+  expect segment.cable == cable and segment.notes[0] == note
+}
+
 test "a note may have several lines" {
   note = "Surveyed in 2019.\nPosition, depth, and armor unconfirmed.\nsegment\n1,2,3"
   list = read("{west},\"{note}\"\nsegment,1113,1150,\"{note}\"\n{east}")
