@@ -4,7 +4,6 @@
 - **Should a list remember the repairs that have been cut out of it?** Today it doesn't, so rule 6 has a hole. A repair is recognized by its positions' names. Once later repairs have removed all of those, its old file is accepted again if the cable reaches its joints, and every fault beyond it is then misplaced. Closing that needs a history in the list's format, such as a note of the removed names.
 - **Should a file say where it ends?** Today a file that's cut short after a position is accepted, with that position as its shore or final joint. The first four lines of examples/repair.csv insert 2,300 m, and not 4,600 m. A closing record with the total length of cable would catch that, and a mistyped length too.
 - **Should a segment's slack, or a joint's distance from its end of the cut, have a limit?** Today the cable only has to be long enough. So 266800 typed for 26680 passes `check`, and a short repair is accepted with its joints in the wrong order. A limit could refuse a real bight.
-- **Is `segment,,2,300` a mistake for 2,300 m?** Today it's 2 m with the note 300, which could be a depth. The chart gives it away unless the segment's ends are within about 20 m, as a clean break's joints may be. Refusing it would also refuse a short segment with such a depth.
 - **May a repair leave the cable no longer than it was?** SPEC.md says that every repair adds slack, but cutting out an old repair's loop could shorten the cable. Such a repair is applied, with a warning. One that adds cable, but even more route, leaves less slack and gets no warning.
 - **May a segment have no slack?** SPEC.md says that cable length exceeds route distance. Equal lengths are accepted, as on a stretch over land. Less cable than route is refused.
 - **What do the operator's files look like?** SPEC.md gives no format, so the lists and repairs are CSV, with coordinates in decimal degrees.

@@ -30,6 +30,7 @@ A list is a CSV file of alternating records. Its first and last positions are th
 - `position,NAME,LATITUDE,LONGITUDE` has a unique name, and WGS 84 decimal degrees. South and west are negative.
 - `segment,ROUTE,CABLE` needs at least as much cable as route. ROUTE has to be within 1% plus 20 m of the distance between the segment's ends. Leave it empty to have it worked out.
 - Any further cells, such as a depth or a cable type, are notes, and are kept. A `"` is a CSV quote, so it can't be used as a ditto mark.
+- Numbers have no commas. A segment such as `segment,,2,300` is refused: it has no ROUTE, one or two digits of CABLE, and then exactly three digits. If the 300 really is a note, fill in ROUTE.
 
 ## A repair
 
@@ -44,6 +45,10 @@ A repair is a `cut,SHORE,START,END` record, and then a short list of the joints 
 
 START and END are meters of the old cable from SHORE, and the positions are listed going away from that shore. Their names have to be new. The first and last are the joints with the old cable, where the ship laid them down. A repair is refused if the old cable that's left can't reach them.
 
+## What can still get through
+
+- A comma after a filled ROUTE can pass, as in `segment,0,2,300`, which is 2 m of cable. So can one after three digits, as in `segment,,120,500`.
+
 ## What's proved, and what's tested
 
 Proved, for every list and every repair:
@@ -55,7 +60,7 @@ Proved, for every list and every repair:
 - A repair is refused on any list that has one of its names, such as the list that it produced. That stops once later repairs have cut out all of its positions (see NOTES.md).
 
 Proved, for the files:
-- A list's records are accepted if and only if they alternate, their cells can be read, no note hides a record, the names are unique, and each segment has enough cable and a route distance that agrees with the chart. The list is then just what they say.
+- A list's records are accepted if and only if they alternate, their cells can be read, no note hides a record, no cable length looks as if it has a comma, the names are unique, and each segment has enough cable and a route distance that agrees with the chart. The list is then just what they say.
 - A repair that's read has the shore, the cut and the new cable that its records say.
 - The text of every list that's written passes `check`, and reads back as the same list.
 - Nothing is saved but the result of an accepted repair. No list or report is saved or printed until the system has said that its file isn't one of the inputs.
@@ -69,7 +74,7 @@ The proofs take a file's records at their word. A file that's cut short after a 
 
 The proofs are about runs that finish, so they don't rule out a panic or running out of memory. They take these jobs as given, which are only tested:
 - Distances on the earth, and the coordinates of a point part way along a segment.
-- What a cell means as a name, as degrees or as a kind of record, which notes hide a record, and which names count as the same.
+- What a cell means as a name, as degrees or as a kind of record, which notes hide a record, which lengths look as if they have a comma, and which names count as the same.
 
 Also only tested:
 - Reading a file that has a byte-order mark or rows of blank cells, and that a well-formed repair file is read.

@@ -29,6 +29,7 @@ spec fn describes_segment(cells: [Text], segment: Segment, from: Position, to: P
   cells.size >= 3
     and meters_in(cells, 2) == Int(segment.cable)
     and cells[3..] == segment.notes
+    and not has_comma_in_cable(cells)
     and if cell_at(cells, 1).is_empty() {
       Int(segment.route) == min(earth.distance(from.place, to.place), segment.cable)
     } else {
@@ -40,6 +41,7 @@ spec fn is_stated(cells: [Text], stated: StatedSegment) -> Bool {
   cells.size >= 3
     and meters_in(cells, 2) == Int(stated.cable)
     and cells[3..] == stated.notes
+    and not has_comma_in_cable(cells)
     and if stated.route is some(distance) {
       not cell_at(cells, 1).is_empty() and meters_in(cells, 1) == Int(distance)
     } else {
@@ -298,12 +300,28 @@ spec fn fits(meters: Int?) -> Bool {
   meters is some(length) and length <= route.max_segment_meters
 }
 
+// `segment,,2,300` is likelier to mean 2,300 m than 2 m with the note 300.
+fn has_comma_in_cable(cells: [Text]) -> Bool {
+  (cable, next) = (cell_at(cells, 2), cell_at(cells, 3))
+  cell_at(cells, 1).is_empty()
+    and 1 <= cable.size <= 2
+    and next.size == 3
+    and cable.parse_digits(10) is not none
+    and next.parse_digits(10) is not none
+}
+
 fn read_segment(row: Record) -> StatedSegment {
   claim if succeeds { is_stated(row.cells, result) }
   claim if fits(meters_in(row.cells, 2))
       and (cell_at(row.cells, 1).is_empty() or fits(meters_in(row.cells, 1)))
+      and not has_comma_in_cable(row.cells)
       and not records.hides_record(row.cells[3..]) {
     succeeds
+  }
+
+  if has_comma_in_cable(row.cells) {
+    remedy = "If {row.cell(3)} is a note, filling in ROUTE keeps it as one"
+    fail row.problem("{row.cell(2)},{row.cell(3)} looks like a comma in a number. {remedy}")
   }
 
   too_long = "a segment can't be longer than {route.max_segment_meters.with_commas()} m"

@@ -149,12 +149,12 @@ type GroupedMeters = Int where 1000 <= it < 100_000
 // Both ends are in one place, so the chart can't give away a short length.
 fn coil(segment: Str) -> List<Text> { ["position,A,18,-65", segment, "position,B,18,-65"] }
 
-test "a cable length that's typed with a comma is never read as another length" (
+test "with or without a comma, a cable length is never read as another" (
   meters: GroupedMeters,
   note: TypedNote,
   spelling: Spelling,
 ) {
-  typed = meters.with_commas().replace(",", each(",", ", "))
+  typed = meters.with_commas().replace(",", each(",", ", ", ""))
   lines = coil("{spelling.segment},{each("", " ")},{typed}{note.text}")
   list = read(lines.join("\n")) catch _ { return }
   expect list.cable_length() == meters
