@@ -186,6 +186,31 @@ test "ditto marks don't hide a repair's cable" with scenarios {
   })
 }
 
+test "the example repair is refused if it's cut short" with scenarios {
+  with_tool(() => {
+    lines = repair.utf8_lossy().lines()
+    write_file("short.csv", lines[..lines.size - 2].join("\n"))
+    expect run_command("splice cable.csv short.csv -o out")
+      == refused(1, ["short.csv:2: the length is 4600 m, but the segments have 2300 m of cable"])
+    expect read_file("out") is none
+  })
+}
+
+test "the example list is refused if a length is mistyped" with scenarios {
+  with_tool(() => {
+    write_file("typo.csv", cable.utf8_lossy().replace("26680", "266800"))
+    for command in [
+      "check typo.csv",
+      "locate typo.csv 5 --from 'St Croix'",
+      "splice typo.csv repair.csv",
+    ] {
+      expect run_command(command) == refused(1, [
+        "typo.csv:1: the length is 71110 m, but the segments have 311230 m of cable",
+      ])
+    }
+  })
+}
+
 // The joints are at one place, so the chart can't show that 2 m is too little.
 test "a comma in a cable length doesn't turn 2,300 m into 2 m" with scenarios {
   with_tool(() => {
