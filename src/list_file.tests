@@ -1,3 +1,5 @@
+import ./samples { Stretch, list_of }
+
 // These two are 1,113 m apart.
 const west = "position,A,0,-66"
 const east = "position,B,0,-65.99"
@@ -185,6 +187,37 @@ test "a list is written as it was read, with its coordinates' digits and its not
   text =
     "position,\"A, west\",0.000000041,-66.00,\"a \"\"b\"\"\"\nsegment,1113,1150,DA,,x\n{east}\n"
   expect write(read(text)) == text
+}
+
+// Each kind of damage is done at a drawn place in the file.
+type Damage = cut_short | changed_byte(u8) | extra_digit | lost_pair_of_lines
+
+fn damaged(text: Str, damage: Damage, pick: u16) -> List<u8> {
+  var bytes = copy text.bytes
+  at = Int(pick) % bytes.size
+  match damage {
+    :cut_short => bytes.truncate(at)
+    :changed_byte(byte) => bytes[at] = byte
+    :extra_digit => bytes.insert(at, '0')
+    :lost_pair_of_lines => {
+      lines = text.lines()
+      first = Int(pick) % (lines.size - 1)
+      return concat([lines[..first].join("\n"), "\n", lines[first + 2..].join("\n")])
+    }
+  }
+
+  bytes
+}
+
+test "a written list that's damaged is never accepted with another length" (
+  first: Stretch,
+  rest: List<Stretch>,
+  damage: Damage,
+  pick: u16,
+) {
+  list = list_of([first] + rest)
+  accepted = read(damaged(write(list), damage, pick)) catch _ { return }
+  expect accepted.cable_length() == list.cable_length()
 }
 
 test "any notes survive being written" (notes: Notes) {
