@@ -2,7 +2,6 @@
 
 ## Open questions
 - **Should a list remember the repairs that have been cut out of it?** Today it doesn't, so rule 6 has a hole. A repair is recognized by its positions' names. Once later repairs have removed all of those, its old file is accepted again if the cable reaches its joints, and every fault beyond it is then misplaced. Closing that needs a history in the list's format, such as a note of the removed names.
-- **Should a file say where it ends?** Today a file that's cut short after a position is accepted, with that position as its shore or final joint. The first four lines of examples/repair.csv insert 2,300 m, and not 4,600 m. A closing record with the total length of cable would catch that, and a mistyped length too.
 - **Should a segment's slack, or a joint's distance from its end of the cut, have a limit?** Today the cable only has to be long enough. So 266800 typed for 26680 passes `check`, and a short repair is accepted with its joints in the wrong order. A limit could refuse a real bight.
 - **May a repair leave the cable no longer than it was?** SPEC.md says that every repair adds slack, but cutting out an old repair's loop could shorten the cable. Such a repair is applied, with a warning. One that adds cable, but even more route, leaves less slack and gets no warning.
 - **May a segment have no slack?** SPEC.md says that cable length exceeds route distance. Equal lengths are accepted, as on a stretch over land. Less cable than route is refused.
@@ -18,6 +17,8 @@
 7. The old list is never overwritten or added to, and the revised one is never left half written.
 8. A repair's first joint is START meters of cable from the cut's shore, its segments go in whole and in order, and the positions in the cut are gone.
 9. A repair is refused only if its file has a mistake, its cut is off the cable, it reuses a name, or the old cable can't reach a joint.
+10. A file that states its length is accepted only if its cable adds up to exactly that.
+11. Every revised list states its true length, passes `check`, and reads back the same.
 
 ## Other rules
 - A position exactly at either end of a cut is removed, and the joint takes its place. A shore is never removed: a cut that reaches one leaves a segment of 0 m between it and the joint.
@@ -28,6 +29,6 @@
 - Names are compared without regard to case or to spaces around them, and can't have control characters.
 - A quoted note may have several lines. It's refused if a later one reads as a record, with `position` or `segment` in its first cell and a number in its third, since that's what two ditto marks make.
 - A segment is at most 1,000,000,000 m long.
-- A list's mistakes are reported in stages: the order of its records, then their cells, and then their lengths. A stage runs only if the one before it found nothing.
+- A list's mistakes are reported in stages: the order of its records, then their cells, then each segment's lengths, and last the stated `length`. A stage runs only if those before it found nothing.
 - The revised list keeps each position's cells as they were written. It has LF line endings, no blank lines, and every route distance filled in.
 - `-o` replaces an existing file, unless that's the list or the repair. No command prints into one of its inputs either, as after `>> LIST`. But `> LIST` empties the list before the tool starts.

@@ -23,20 +23,23 @@ It exits with 1 if a list, a repair, a shore or a distance is refused, with 2 fo
 
 A list is a CSV file of alternating records. Its first and last positions are the shores.
 
+    length,71110
     position,St Thomas,18.3420,-64.9780,beach manhole
     segment,5894,5920,double armor
     position,AC1,18.2900,-64.9900,alter course
 
+- `length,METERS` is optional, and can only be the first record. The file is refused unless its segments' cable adds up to exactly that, which catches one that's cut short or mistyped. Every revised list begins with its new length.
 - `position,NAME,LATITUDE,LONGITUDE` has a unique name, and WGS 84 decimal degrees. South and west are negative.
 - `segment,ROUTE,CABLE` needs at least as much cable as route. ROUTE has to be within 1% plus 20 m of the distance between the segment's ends. Leave it empty to have it worked out.
-- Any further cells, such as a depth or a cable type, are notes, and are kept. A `"` is a CSV quote, so it can't be used as a ditto mark.
+- Any further cells on a position or a segment, such as a depth or a cable type, are notes, and are kept. On other records they have to be blank. A `"` is a CSV quote, so it can't be used as a ditto mark.
 - Numbers have no commas. A segment such as `segment,,2,300` is refused: it has no ROUTE, one or two digits of CABLE, and then exactly three digits. If the 300 really is a note, fill in ROUTE.
 
 ## A repair
 
-A repair is a `cut,SHORE,START,END` record, and then a short list of the joints and new cable.
+A repair is a `cut,SHORE,START,END` record, and then a short list of the joints and new cable. Its `length`, if it has one, comes straight after the cut, and is that of the new cable.
 
     cut,St Thomas,31800,32800
+    length,4600
     position,RJ1,18.0692,-64.9355,initial joint
     segment,,2300,spare lightweight
     position,RB1,18.0670,-64.9170,crown of the bight
@@ -47,7 +50,8 @@ START and END are meters of the old cable from SHORE, and the positions are list
 
 ## What can still get through
 
-- A comma after a filled ROUTE can pass, as in `segment,0,2,300`, which is 2 m of cable. So can one after three digits, as in `segment,,120,500`.
+- A file with no `length` can be cut short unnoticed, or have a cable length that's typed too long. Even with one, a cut that loses no cable can pass, such as one inside the last line.
+- A comma after a filled ROUTE can pass, as in `segment,0,2,300`, which is 2 m of cable. So can one after three digits, as in `segment,,120,500`. A `length` catches both.
 
 ## What's proved, and what's tested
 
@@ -60,17 +64,16 @@ Proved, for every list and every repair:
 - A repair is refused on any list that has one of its names, such as the list that it produced. That stops once later repairs have cut out all of its positions (see NOTES.md).
 
 Proved, for the files:
-- A list's records are accepted if and only if they alternate, their cells can be read, no note hides a record, no cable length looks as if it has a comma, the names are unique, and each segment has enough cable and a route distance that agrees with the chart. The list is then just what they say.
+- A list's records are accepted if and only if they alternate, their cells can be read, no note hides a record, no cable length looks as if it has a comma, the names are unique, and each segment has enough cable and a route distance that agrees with the chart, and any `length` is first and true. The list is then just what they say.
+- A list or a repair that states its length is accepted only if its cable adds up to exactly that.
 - A repair that's read has the shore, the cut and the new cable that its records say.
-- The text of every list that's written passes `check`, and reads back as the same list.
+- The text of every list that's written begins with its true length, passes `check`, and reads back as the same list.
 - Nothing is saved but the result of an accepted repair. No list or report is saved or printed until the system has said that its file isn't one of the inputs.
 
 Proved, for every fault distance:
 - It's located if and only if it's on the cable, in the segment and at the point that's exactly that much cable from the shore.
 - The estimate is the same from both shores, and a shore's name chooses that shore.
 - After a repair, a fault inside a new segment is placed between that segment's own positions, by its cable length. One inside a segment that ends short of the cut is placed where it was, at the same distance from its own shore.
-
-The proofs take a file's records at their word. A file that's cut short after a position, or has a length that's too long, can still be accepted (see NOTES.md).
 
 The proofs are about runs that finish, so they don't rule out a panic or running out of memory. They take these jobs as given, which are only tested:
 - Distances on the earth, and the coordinates of a point part way along a segment.

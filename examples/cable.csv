@@ -1,3 +1,4 @@
+length,71110
 position,St Thomas,18.3420,-64.9780,beach manhole
 segment,5894,5920,double armor
 position,AC1,18.2900,-64.9900,alter course

@@ -1,4 +1,5 @@
 cut,St Thomas,31800,32800
+length,4600
 position,RJ1,18.0692,-64.9355,initial joint
 segment,,2300,spare lightweight
 position,RB1,18.0670,-64.9170,crown of the bight

@@ -4,14 +4,26 @@ part proofs/list_file
 import csv
 import ./earth
 import ./position { Position }
-import ./records { Invalid, Problem, Record, cell_at, kind_of, meters_in }
-import ./route { CableMeters, Notes, Route, RouteMeters, Segment }
+import ./records { Invalid, Problem, Record, cell_at, is_blank_from, kind_of, meters_in }
+import ./route { CableMeters, Notes, Route, RouteMeters, Segment, cable_in }
 
 // A segment as it's written, before it has been checked against the positions at its ends.
 data StatedSegment { route: RouteMeters?, cable: CableMeters, notes: Notes }
 
 // The records say just what the list does.
 pub spec fn describes(rows: [Record], list: Route) -> Bool {
+  if rows.size > 0 and kind_of(rows[0].cells) == "length" {
+    states_length(rows[0].cells, cable_in(list.segments)) and describes_cable(rows[1..], list)
+  } else {
+    describes_cable(rows, list)
+  }
+}
+
+spec fn states_length(cells: [Text], meters: Int) -> Bool {
+  meters_in(cells, 1) == meters and is_blank_from(cells, 2)
+}
+
+spec fn describes_cable(rows: [Record], list: Route) -> Bool {
   alternates(rows)
     and rows.size == 2 * list.segments.size + 1
     and (every i in 0..list.positions.size { rows[2 * i].cells == list.positions[i].cells })
@@ -64,19 +76,24 @@ pub fn read(bytes: [u8]) -> Route {
   from_records(rows)
 }
 
-// The bytes are the list as CSV.
+// The bytes are the list as CSV, beginning with its length.
 pub spec fn is_written(bytes: [u8], list: Route) -> Bool {
   table = records.table_in(bytes)
   records.is_plain(bytes)
-    and table.size == 2 * list.segments.size + 1
+    and cable_in(list.segments) <= Int.max_value()
+    and table.size == 2 * list.segments.size + 2
     and every i in 0..table.size { records.are_same(row_of(list, i), table[i]) }
 }
 
 spec fn rows_of(list: Route) -> List<List<Text>> {
-  range_list(0, 2 * list.segments.size + 1).map(index => row_of(list, index))
+  range_list(0, 2 * list.segments.size + 2).map(index => row_of(list, index))
 }
 
 spec fn row_of(list: Route, index: Int) -> List<Text> {
+  if index == 0 { ["length", "{cable_in(list.segments)}"] } else { cable_row_of(list, index - 1) }
+}
+
+spec fn cable_row_of(list: Route, index: Int) -> List<Text> {
   if index % 2 == 0 {
     if list.positions.get(index / 2) is some(position) { position.cells } else { [] }
   } else {
@@ -94,11 +111,14 @@ pub fn write(list: Route) -> Text {
   spec rows = rows_of(list)
   var writer = csv.Writer.for_programs(',', line_ending: :lf)
   spec empty = writer
-  writer.write_row(list.positions[0].cells)
+  writer.write_row(["length", "{list.cable_length()}"])
   proof csv.written_table_grows(writer.pending_text(), "", rows, 0, empty)
+  spec headed = writer
+  writer.write_row(list.positions[0].cells)
+  proof csv.written_table_grows(writer.pending_text(), headed.pending_text(), rows, 1, headed)
   for index, segment in list.segments {
     invariant not writer.escapes_formulas() and writer.separator_byte() == ','
-    invariant csv.is_written_table(writer.pending_text(), rows[..2 * index + 1], ',', false)
+    invariant csv.is_written_table(writer.pending_text(), rows[..2 * index + 2], ',', false)
 
     cells: List<Text> = ["segment", "{segment.route}", "{segment.cable}"]
     spec first = writer
@@ -107,7 +127,7 @@ pub fn write(list: Route) -> Text {
       writer.pending_text(),
       first.pending_text(),
       rows,
-      2 * index + 1,
+      2 * index + 2,
       first,
     )
     spec second = writer
@@ -116,7 +136,7 @@ pub fn write(list: Route) -> Text {
       writer.pending_text(),
       second.pending_text(),
       rows,
-      2 * index + 2,
+      2 * index + 3,
       second,
     )
   }
@@ -141,14 +161,47 @@ pub fn from_records(rows: [Record]) -> Route {
     if describes(rows, list) { succeeds and result == list }
   }
 
-  check_alternation(rows)
-  (positions, stated) = read_cells(rows)
-  segments = check_segments(rows, stated, positions)
-  Route(positions, segments)
+  // Wherever a file states its length, it's accepted only with exactly that much cable.
+  claim if succeeds {
+    every row in rows {
+      if kind_of(row.cells) == "length" { meters_in(row.cells, 1) == cable_in(result.segments) }
+    }
+  }
+
+  has_length = rows.first() is some(first) and first.kind() == "length"
+  body = rows[if has_length { 1 } else { 0 }..]
+  check_alternation(body)
+
+  var problems = List<Problem>(), length: Int? = none
+  if has_length {
+    { length = read_length(rows[0]) } catch problem { problems.push(problem) }
+  }
+
+  (positions, stated) = read_cells(body, problems)
+  segments = check_segments(body, stated, positions)
+  list = Route(positions, segments)
+  if length is some(meters) and meters != list.cable_length() {
+    fail records.invalid(
+      rows[0].line,
+      "the length is {meters} m, but the segments have {list.cable_length()} m of cable",
+    )
+  }
+
+  list
 }
 
-fn read_cells(rows: [Record]) -> (List<Position>, List<StatedSegment>) {
+fn read_length(row: Record) -> Int {
+  if not is_blank_from(row.cells, 2) {
+    fail row.problem("expected only length,METERS, with no commas in the number")
+  }
+
+  row.meters(1, "the length")
+}
+
+// `earlier` has the mistakes in the cells above these rows, which are reported with their own.
+fn read_cells(rows: [Record], earlier: [Problem]) -> (List<Position>, List<StatedSegment>) {
   proved require alternates(rows)
+  claim if succeeds { earlier.is_empty() }
   claim if succeeds {
     result.0.size == rows.size / 2 + 1 and result.1.size == rows.size / 2
   }
@@ -163,14 +216,16 @@ fn read_cells(rows: [Record]) -> (List<Position>, List<StatedSegment>) {
   }
 
   claim every list: Route {
-    if describes(rows, list) { succeeds and result.0 == list.positions }
+    if earlier.is_empty() and describes_cable(rows, list) {
+      succeeds and result.0 == list.positions
+    }
   }
 
-  var problems = List<Problem>(), positions = List<Position>(), stated = List<StatedSegment>()
+  var problems = copy earlier, positions = List<Position>(), stated = List<StatedSegment>()
   var lines_by_name = Map<Text, Int>()
   for index, row in rows {
     invariant if problems.is_empty() {
-      positions.size == (index + 1) / 2 and stated.size == index / 2
+      earlier.is_empty() and positions.size == (index + 1) / 2 and stated.size == index / 2
     }
 
     invariant every position in positions { lines_by_name.has(position.key()) }
@@ -187,7 +242,7 @@ fn read_cells(rows: [Record]) -> (List<Position>, List<StatedSegment>) {
     }
 
     invariant every list: Route {
-      if describes(rows, list) {
+      if earlier.is_empty() and describes_cable(rows, list) {
         problems.is_empty() and positions == list.positions[..(index + 1) / 2]
       }
     }
@@ -224,7 +279,7 @@ fn check_segments(rows: [Record], stated: [StatedSegment], positions: [Position]
   }
 
   claim every list: Route {
-    if describes(rows, list) and positions == list.positions {
+    if describes_cable(rows, list) and positions == list.positions {
       succeeds and result == list.segments
     }
   }
@@ -239,7 +294,7 @@ fn check_segments(rows: [Record], stated: [StatedSegment], positions: [Position]
     }
 
     invariant every list: Route {
-      if describes(rows, list) and positions == list.positions {
+      if describes_cable(rows, list) and positions == list.positions {
         problems.is_empty() and segments == list.segments[..index]
       }
     }
@@ -274,7 +329,11 @@ fn check_alternation(rows: [Record]) {
     }
 
     kind = row.kind()
-    if kind != "position" and kind != "segment" {
+    if kind == "length" {
+      problems.push(
+        row.problem("a length can only be a list's first record, or follow a repair's cut")
+      )
+    } else if kind != "position" and kind != "segment" {
       problems.push(row.problem("expected \"position\" or \"segment\", not \"{row.cell(0)}\""))
     } else if kind == previous {
       missing = if kind == "position" { "segment" } else { "position" }

@@ -102,6 +102,38 @@ test "an empty route distance comes from the chart" {
     == ["2: the cable length is 1081 m, but A and B are 1113 m apart"]
 }
 
+test "a stated length has to be exactly the segments' cable" {
+  cable = "{west}\nsegment,1113,1150\n{east}"
+  expect read("{each("length,1150", " LENGTH , 01150 ,, ")}\n{cable}") == read(cable)
+  wrong = each(0, 1113, 1149, 1151, Int.max_value())
+  expect problems_in(["", "length,{wrong}", cable])
+    == ["2: the length is {wrong} m, but the segments have 1150 m of cable"]
+}
+
+test "a length is one number, before any other record" {
+  (length, segment) = ("length,1150", "segment,1113,1150")
+  misplaced = "a length can only be a list's first record, or follow a repair's cut"
+  expect problems_in([length, length, west, segment, east]) == ["2: {misplaced}"]
+  expect problems_in([west, length, segment, east]) == ["2: {misplaced}"]
+  expect problems_in([west, segment, east, length]) == ["4: {misplaced}"]
+  expect problems_in([length, segment, east]) == ["2: a position is missing before this segment"]
+  expect problems_in(["length,0", west]) == ["0: expected at least two positions and a segment"]
+  expect problems_in([each("length,1,150", "length,1150,,m"), west, segment, east])
+    == ["1: expected only length,METERS, with no commas in the number"]
+  cell = each("", "-1", "1150.0", "9223372036854775808")
+  expect problems_in(["length,{cell}", west, segment, east])
+    == ["1: the length must be a whole number of meters, not \"{cell}\""]
+}
+
+test "a length is read with the other cells, and compared only if there's no other mistake" {
+  expect problems_in(["length,x", west, "segment,1113,y", east]) == [
+    `1: the length must be a whole number of meters, not "x"`,
+    `3: cable length must be a whole number of meters, not "y"`,
+  ]
+  expect problems_in(["length,5", west, "segment,1113,1112", east])
+    == ["3: the cable length, 1112 m, is less than the route distance, 1113 m"]
+}
+
 test "a damaged list is read or refused, and never panics" (at: u16, byte: u8?) {
   var bytes =
     copy "{west},\"a, b\"\nsegment,1113,1150,DA\n{east}\nsegment,,9\nposition,C,0,-65.99\n".bytes
@@ -186,7 +218,7 @@ test "a note may have several lines" {
 test "a list is written as it was read, with its coordinates' digits and its notes" {
   text =
     "position,\"A, west\",0.000000041,-66.00,\"a \"\"b\"\"\"\nsegment,1113,1150,DA,,x\n{east}\n"
-  expect write(read(text)) == text
+  expect write(read(text)) == "length,1150\n{text}"
 }
 
 // Each kind of damage is done at a drawn place in the file.

@@ -99,6 +99,7 @@ test "locate needs a shore, and a distance on the cable" with scenarios {
 // The cut leaves 31800 - 18940 m after AC2, and 45620 - 32800 m before J1. The stubs' route
 // distances were worked out separately, by Vincenty's formula.
 const revised = """
+  length,74710
   position,St Thomas,18.3420,-64.9780,beach manhole
   segment,5894,5920,double armor
   position,AC1,18.2900,-64.9900,alter course

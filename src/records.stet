@@ -91,6 +91,10 @@ pub fn Record.kind(self) -> Text { kind_of(@cells) }
 
 pub fn Record.problem(self, message: Str) -> Problem { Problem { line: @line, message } }
 
+pub fn is_blank_from(cells: [Text], index: Size) -> Bool {
+  cells.size <= index or cells[index..].all(cell => cell.is_blank())
+}
+
 pub spec fn meters_in(cells: [Text], index: Size) -> Int? { cell_at(cells, index).parse_digits(10) }
 
 pub fn Record.meters(self, index: Size, what: Str) -> Int {

@@ -29,7 +29,7 @@ fn read_cut(row: Record, list: Route) -> Cut {
   if row.kind() != "cut" { fail row.problem("a repair must begin with {cut_form}") }
 
   // Otherwise "12,300" would be read as a cut from 12 m to 300 m.
-  if row.cells.size > 4 and not row.cells[4..].all(cell => cell.is_blank()) {
+  if not records.is_blank_from(row.cells, 4) {
     fail row.problem("expected only {cut_form}, with no commas in the numbers")
   }
 

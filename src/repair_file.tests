@@ -41,3 +41,13 @@ test "the joints and new cable are checked as a list is" {
   expect problem_in("cut,P0,1,2\n{joints}cut,P0,3,4\n{joints}")
     == `5: expected "position" or "segment", not "cut"`
 }
+
+test "a repair's length comes straight after its cut, and is that of its new cable" {
+  expect repair_from("cut,P0,10,20\nLength,200\n{joints}") == repair_from("cut,P0,10,20\n{joints}")
+  expect problem_in("cut,P0,10,20\nlength,190\n{joints}")
+    == "2: the length is 190 m, but the segments have 200 m of cable"
+  expect problem_in("length,200\ncut,P0,10,20\n{joints}")
+    == "1: a repair must begin with cut,SHORE,START,END"
+  expect problem_in("cut,P0,10,20\n{joints}length,200\n")
+    == "5: a length can only be a list's first record, or follow a repair's cut"
+}

@@ -75,7 +75,7 @@ fn Model.seen_from(self, shore: Shore) -> Model {
 }
 
 fn Model.csv(self) -> Text {
-  var text = ""
+  var text = "length,{@end().meters}\n"
   for index, mark in @marks {
     text.add("position,{mark.name},{mark.place}\n")
     if @spans.get(index) is some(span) {

@@ -26,6 +26,7 @@ grep -qx 'cable length: 23000000 m - 100 m removed + 900 m inserted = 23000800 m
 
 # Every line outside the repair is as it was.
 {
+  echo length,23000800
   head -n 199999 long.csv
   printf '%s\n' segment,65,65,LW position,RJ2,0,-0.0004 segment,89,900,spare \
     position,RJ1,0,0.0004 segment,65,65,LW

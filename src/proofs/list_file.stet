@@ -4,13 +4,16 @@ part of list_file
 
 proof fn written_table_is_list(bytes: [u8], list: Route) {
   require is_utf8(bytes) and csv.is_written_table(bytes, rows_of(list), ',', false)
+  require cable_in(list.segments) <= Int.max_value()
   claim is_written(bytes, list)
 
   csv.written_table_reads_back(bytes, rows_of(list), ',', false)
-  prove every i in 0..2 * list.segments.size + 1 {
+  prove every i in 0..2 * list.segments.size + 2 {
     row_of(list, i).size > 0 and not records.is_blank_cell(row_of(list, i)[0])
   } by {
-    if i % 2 == 0 {
+    if i == 0 {
+      prove utf8_chars("length")[0] == 'l'
+    } else if i % 2 == 1 {
       position_is_not_blank(list.positions[i / 2])
     } else {
       prove utf8_chars("segment")[0] == 's'
@@ -31,6 +34,16 @@ proof fn written_rows_describe(bytes: [u8], rows: [Record], list: Route) {
   claim describes(rows, list)
 
   prove every i in 0..rows.size { rows[i].cells == row_of(list, i) }
+
+  meters_read_back(rows[0].cells, 1, cable_in(list.segments))
+  cable_rows_describe(rows[1..], list)
+}
+
+proof fn cable_rows_describe(rows: [Record], list: Route) {
+  require rows.size == 2 * list.segments.size + 1
+  require every i in 0..rows.size { rows[i].cells == cable_row_of(list, i) }
+  claim describes_cable(rows, list)
+
   prove every i in 0..list.segments.size {
     kind_of(rows[2 * i + 1].cells) == "segment"
       and describes_segment(
@@ -45,7 +58,7 @@ proof fn written_rows_describe(bytes: [u8], rows: [Record], list: Route) {
   }
 }
 
-proof fn meters_read_back(cells: [Text], index: Size, meters: CableMeters) {
-  require index < cells.size and cells[index] == "{meters}"
-  claim not cell_at(cells, index).is_empty() and meters_in(cells, index) == Int(meters)
+proof fn meters_read_back(cells: [Text], index: Size, meters: Int) {
+  require 0 <= meters <= Int.max_value() and index < cells.size and cells[index] == "{meters}"
+  claim not cell_at(cells, index).is_empty() and meters_in(cells, index) == meters
 }
