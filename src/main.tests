@@ -168,6 +168,25 @@ test "a refused repair writes nothing" with scenarios {
   })
 }
 
+const later_repair = """
+  cut,St Thomas,31500,36700
+  position,SJ1,18.0718,-64.9360
+  segment,,6000
+  position,SJ2,18.0580,-64.9340
+  """
+
+test "a repair is still refused once a later one has cut all of it out" with scenarios {
+  with_tool(() => {
+    write_file("first.csv", revised)
+    write_file("later.csv", later_repair)
+    expect run_command("splice first.csv later.csv -o second.csv").exit_code == 0
+    expect run_command("splice second.csv repair.csv -o out") == refused(1, [
+      "a position named RJ1 was removed from the list. Has this repair been applied?",
+    ])
+    expect read_file("out") is none
+  })
+}
+
 // As CSV, all that's between the two ditto marks is one note, which would hide RB2 and 1,400 m.
 test "ditto marks don't hide a repair's cable" with scenarios {
   with_tool(() => {
