@@ -209,6 +209,8 @@ fn follow(sea: Sea, legs: [Leg], jobs: [Job]) -> Int {
         } else {
           expect splice.apply(list, earlier) fails :name_in_use(_)
         }
+      } else {
+        expect splice.apply(list, earlier) fails _
       }
     }
   }

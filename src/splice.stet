@@ -244,6 +244,19 @@ pub fn apply(list: Route, repair: Repair) -> Spliced {
   spliced
 }
 
+// A repair is never applied twice, however many others are applied in between.
+pub fn is_applied_once(list: Route, repair: Repair, later: [Repair]) -> Bool {
+  claim succeeds and result
+
+  var revised = apply(list, repair).revised catch _ { return true }
+  for other in later {
+    revised = apply(revised, other).revised catch _ { continue }
+  }
+
+  _ = apply(revised, repair) catch _ { return true }
+  false
+}
+
 // A repair can't even reuse the name of a position that it removes. That's what stops the same
 // repair from being applied to the list that it produced.
 fn name_in_use(list: Route, laid: Route) -> Text? {
