@@ -1,7 +1,6 @@
 # Notes
 
 ## Open questions
-- **Should a list remember the repairs that have been cut out of it?** Today it doesn't, so rule 6 has a hole. A repair is recognized by its positions' names. Once later repairs have removed all of those, its old file is accepted again if the cable reaches its joints, and every fault beyond it is then misplaced. Closing that needs a history in the list's format, such as a note of the removed names.
 - **Should a segment's slack, or a joint's distance from its end of the cut, have a limit?** Today the cable only has to be long enough. So 266800 typed for 26680 passes `check`, and a short repair is accepted with its joints in the wrong order. A limit could refuse a real bight.
 - **May a repair leave the cable no longer than it was?** SPEC.md says that every repair adds slack, but cutting out an old repair's loop could shorten the cable. Such a repair is applied, with a warning. One that adds cable, but even more route, leaves less slack and gets no warning.
 - **May a segment have no slack?** SPEC.md says that cable length exceeds route distance. Equal lengths are accepted, as on a stretch over land. Less cable than route is refused.
@@ -12,13 +11,13 @@
 2. Positions outside the repair never move, on the chart or along the cable from their own shore.
 3. A fault is located by cable length, including slack, and never by route distance.
 4. A fault is in the same place whichever shore it was measured from.
-5. No list is accepted or written unless its positions and segments alternate, its names are unique, and each segment has enough cable for its route and a route distance that agrees with the chart.
-6. A repair is never applied twice. The first open question has the one known exception.
+5. No list is accepted or written unless its positions and segments alternate, its names are unique, removed ones included, and each segment has enough cable for its route and a route distance that agrees with the chart.
+6. A repair is never applied twice, however many later repairs have cut into it.
 7. The old list is never overwritten or added to, and the revised one is never left half written.
 8. A repair's first joint is START meters of cable from the cut's shore, its segments go in whole and in order, and the positions in the cut are gone.
-9. A repair is refused only if its file has a mistake, its cut is off the cable, it reuses a name, or the old cable can't reach a joint.
+9. A repair is refused only if its file has a mistake, its cut is off the cable, it reuses a name, even a removed one, or the old cable can't reach a joint.
 10. A file that states its length is accepted only if its cable adds up to exactly that.
-11. Every revised list states its true length, passes `check`, and reads back the same.
+11. Every revised list states its true length, passes `check`, and reads back the same, removed names included.
 
 ## Other rules
 - A position exactly at either end of a cut is removed, and the joint takes its place. A shore is never removed: a cut that reaches one leaves a segment of 0 m between it and the joint.
@@ -27,6 +26,8 @@
 - If cable falls short of a charted distance by no more than 1% plus 20 m, it's taken to lie straight, and its route distance is set to its length.
 - A fault's estimate spreads a segment's slack evenly along the great circle between its ends. It's printed to six decimal places.
 - Names are compared without regard to case or to spaces around them, and can't have control characters.
+- A removed name is written without spaces of any kind around it, such as no-break ones. If a position repeats it, the mistake is reported on the position's line.
+- A repair that uses a removed name is refused for that, even if its cut is also off the cable or another of its names is in use.
 - A quoted note may have several lines. It's refused if a later one reads as a record, with `position` or `segment` in its first cell and a number in its third, since that's what two ditto marks make.
 - A segment is at most 1,000,000,000 m long.
 - A list's mistakes are reported in stages: the order of its records, then their cells, then each segment's lengths, and last the stated `length`. A stage runs only if those before it found nothing.

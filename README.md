@@ -29,6 +29,7 @@ A list is a CSV file of alternating records. Its first and last positions are th
     position,AC1,18.2900,-64.9900,alter course
 
 - `length,METERS` is optional, and can only be the first record. The file is refused unless its segments' cable adds up to exactly that, which catches one that's cut short or mistyped. Every revised list begins with its new length.
+- `removed,NAME` records come next, in a list only. Each names a position that a repair took out, and can't repeat another name in the list. `splice` adds them after the old ones, in list order. Leave them in, since they're what stops an old repair from going in again.
 - `position,NAME,LATITUDE,LONGITUDE` has a unique name, and WGS 84 decimal degrees. South and west are negative.
 - `segment,ROUTE,CABLE` needs at least as much cable as route. ROUTE has to be within 1% plus 20 m of the distance between the segment's ends. Leave it empty to have it worked out.
 - Any further cells on a position or a segment, such as a depth or a cable type, are notes, and are kept. On other records they have to be blank. A `"` is a CSV quote, so it can't be used as a ditto mark.
@@ -46,28 +47,30 @@ A repair is a `cut,SHORE,START,END` record, and then a short list of the joints 
     segment,,2300,spare lightweight
     position,RJ2,18.0605,-64.9344,final joint
 
-START and END are meters of the old cable from SHORE, and the positions are listed going away from that shore. Their names have to be new. The first and last are the joints with the old cable, where the ship laid them down. A repair is refused if the old cable that's left can't reach them.
+START and END are meters of the old cable from SHORE, and the positions are listed going away from that shore. Their names have to be new: neither in the list, nor removed from it. The first and last are the joints with the old cable, where the ship laid them down. A repair is refused if the old cable that's left can't reach them.
 
 ## What can still get through
 
 - A file with no `length` can be cut short unnoticed, or have a cable length that's typed too long. Even with one, a cut that loses no cable can pass, such as one inside the last line.
 - A comma after a filled ROUTE can pass, as in `segment,0,2,300`, which is 2 m of cable. So can one after three digits, as in `segment,,120,500`. A `length` catches both.
+- Positions that were removed before lists had `removed` records aren't remembered. So a repair that had been cut out whole by then can go in again.
 
 ## What's proved, and what's tested
 
 Proved, for every list and every repair:
-- A repair is accepted if and only if its cut is on the cable, its names are new, and the old cable that's left reaches its joints, within 1% plus 20 m.
+- A repair is accepted if and only if its cut is on the cable, its names are neither in use nor removed, and the old cable that's left reaches its joints, within 1% plus 20 m.
 - The new cable length is the old one, minus what was removed, plus what was inserted.
 - The first joint is START meters of cable from the cut's shore. The rest of the repair follows it, whole and in order.
 - The positions in the cut are gone, and nothing but the repair is added. What's left of a cut segment has just the cable that wasn't cut out, and keeps its notes.
 - Both shores, and every position outside the cut, are unchanged, down to the cells that are written. So is each segment between such a position and its own shore.
-- A repair is refused on any list that has one of its names, such as the list that it produced. That stops once later repairs have cut out all of its positions (see NOTES.md).
+- The revised list has the old removed names, and then those of the positions in the cut, in list order.
+- A repair that's been applied is refused from then on, however many later repairs have cut into it.
 
 Proved, for the files:
-- A list's records are accepted if and only if they alternate, their cells can be read, no note hides a record, no cable length looks as if it has a comma, the names are unique, and each segment has enough cable and a route distance that agrees with the chart, and any `length` is first and true. The list is then just what they say.
+- A list's records are accepted if and only if any removed names are at the top, the positions and segments alternate, their cells can be read, no note hides a record, no cable length looks as if it has a comma, the names are unique, and each segment has enough cable and a route distance that agrees with the chart, and any `length` is first and true. The list is then just what they say.
 - A list or a repair that states its length is accepted only if its cable adds up to exactly that.
-- A repair that's read has the shore, the cut and the new cable that its records say.
-- The text of every list that's written begins with its true length, passes `check`, and reads back as the same list.
+- A repair that's read has the shore, the cut and the new cable that its records say, and no removed names.
+- The text of every list that's written begins with its true length, passes `check`, and reads back as the same list, removed names included.
 - Nothing is saved but the result of an accepted repair. No list or report is saved or printed until the system has said that its file isn't one of the inputs.
 
 Proved, for every fault distance:

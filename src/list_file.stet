@@ -2,20 +2,31 @@
 part proofs/list_file
 
 import csv
+import unicode
 import ./earth
-import ./position { Position }
+import ./position { Name, Position, bare_name_in }
 import ./records { Invalid, Problem, Record, cell_at, is_blank_from, kind_of, meters_in }
 import ./route { CableMeters, Notes, Route, RouteMeters, Segment, cable_in }
 
 // A segment as it's written, before it has been checked against the positions at its ends.
 data StatedSegment { route: RouteMeters?, cable: CableMeters, notes: Notes }
 
-// The records say just what the list does.
+// The records say just what the list does: any length, then the removed names, and then the cable.
 pub spec fn describes(rows: [Record], list: Route) -> Bool {
-  if rows.size > 0 and kind_of(rows[0].cells) == "length" {
-    states_length(rows[0].cells, cable_in(list.segments)) and describes_cable(rows[1..], list)
-  } else {
-    describes_cable(rows, list)
+  has_length = rows.size > 0 and kind_of(rows[0].cells) == "length"
+  first = if has_length { 1 } else { 0 }
+  start = first + list.removed.size
+  start <= rows.size
+    and (not has_length or states_length(rows[0].cells, cable_in(list.segments)))
+    and states_removed(rows[first..start], list.removed)
+    and describes_cable(rows[start..], list)
+}
+
+spec fn states_removed(rows: [Record], names: [Name]) -> Bool {
+  rows.size == names.size and every i, row in rows {
+    kind_of(row.cells) == "removed"
+      and bare_name_in(cell_at(row.cells, 1)) == names[i]
+      and is_blank_from(row.cells, 2)
   }
 }
 
@@ -81,16 +92,24 @@ pub spec fn is_written(bytes: [u8], list: Route) -> Bool {
   table = records.table_in(bytes)
   records.is_plain(bytes)
     and cable_in(list.segments) <= Int.max_value()
-    and table.size == 2 * list.segments.size + 2
+    and table.size == row_count(list)
     and every i in 0..table.size { records.are_same(row_of(list, i), table[i]) }
 }
 
+spec fn row_count(list: Route) -> Int { list.removed.size + 2 * list.segments.size + 2 }
+
 spec fn rows_of(list: Route) -> List<List<Text>> {
-  range_list(0, 2 * list.segments.size + 2).map(index => row_of(list, index))
+  range_list(0, row_count(list)).map(index => row_of(list, index))
 }
 
 spec fn row_of(list: Route, index: Int) -> List<Text> {
-  if index == 0 { ["length", "{cable_in(list.segments)}"] } else { cable_row_of(list, index - 1) }
+  if index == 0 {
+    ["length", "{cable_in(list.segments)}"]
+  } else if list.removed.get(index - 1) is some(name) {
+    ["removed", name]
+  } else {
+    cable_row_of(list, index - 1 - list.removed.size)
+  }
 }
 
 spec fn cable_row_of(list: Route, index: Int) -> List<Text> {
@@ -113,12 +132,28 @@ pub fn write(list: Route) -> Text {
   spec empty = writer
   writer.write_row(["length", "{list.cable_length()}"])
   proof csv.written_table_grows(writer.pending_text(), "", rows, 0, empty)
+  for index, name in list.removed {
+    invariant not writer.escapes_formulas() and writer.separator_byte() == ','
+    invariant csv.is_written_table(writer.pending_text(), rows[..index + 1], ',', false)
+
+    spec before = writer
+    writer.write_row(["removed", name])
+    proof csv.written_table_grows(
+      writer.pending_text(),
+      before.pending_text(),
+      rows,
+      index + 1,
+      before,
+    )
+  }
+
+  spec start = 1 + list.removed.size
   spec headed = writer
   writer.write_row(list.positions[0].cells)
-  proof csv.written_table_grows(writer.pending_text(), headed.pending_text(), rows, 1, headed)
+  proof csv.written_table_grows(writer.pending_text(), headed.pending_text(), rows, start, headed)
   for index, segment in list.segments {
     invariant not writer.escapes_formulas() and writer.separator_byte() == ','
-    invariant csv.is_written_table(writer.pending_text(), rows[..2 * index + 2], ',', false)
+    invariant csv.is_written_table(writer.pending_text(), rows[..start + 2 * index + 1], ',', false)
 
     cells: List<Text> = ["segment", "{segment.route}", "{segment.cable}"]
     spec first = writer
@@ -127,7 +162,7 @@ pub fn write(list: Route) -> Text {
       writer.pending_text(),
       first.pending_text(),
       rows,
-      2 * index + 2,
+      start + 2 * index + 1,
       first,
     )
     spec second = writer
@@ -136,7 +171,7 @@ pub fn write(list: Route) -> Text {
       writer.pending_text(),
       second.pending_text(),
       rows,
-      2 * index + 3,
+      start + 2 * index + 2,
       second,
     )
   }
@@ -168,8 +203,16 @@ pub fn from_records(rows: [Record]) -> Route {
     }
   }
 
-  has_length = rows.first() is some(first) and first.kind() == "length"
-  body = rows[if has_length { 1 } else { 0 }..]
+  has_length = rows.first() is some(row) and row.kind() == "length"
+  first = if has_length { 1 } else { 0 }
+  start = first + count_removed(rows[first..])
+  prove every list: Route {
+    if describes(rows, list) { start == first + list.removed.size }
+  } by {
+    if describes(rows, list) { removed_end_at_cable(rows[first..], list, start - first) }
+  }
+
+  body = rows[start..]
   check_alternation(body)
 
   var problems = List<Problem>(), length: Int? = none
@@ -177,9 +220,10 @@ pub fn from_records(rows: [Record]) -> Route {
     { length = read_length(rows[0]) } catch problem { problems.push(problem) }
   }
 
-  (positions, stated) = read_cells(body, problems)
+  (removed, lines_by_name) = read_removed(rows[first..start], edit problems)
+  (positions, stated) = read_cells(body, lines_by_name, problems)
   segments = check_segments(body, stated, positions)
-  list = Route(positions, segments)
+  list = Route(positions, segments, removed)
   if length is some(meters) and meters != list.cable_length() {
     fail records.invalid(
       rows[0].line,
@@ -198,8 +242,67 @@ fn read_length(row: Record) -> Int {
   row.meters(1, "the length")
 }
 
-// `earlier` has the mistakes in the cells above these rows, which are reported with their own.
-fn read_cells(rows: [Record], earlier: [Problem]) -> (List<Position>, List<StatedSegment>) {
+fn count_removed(rows: [Record]) -> Int {
+  rows.find_where(row => row.kind() != "removed") else rows.size
+}
+
+// Returns the names, and the line of each by its key.
+fn read_removed(rows: [Record], edit problems: List<Problem>) -> (List<Name>, Map<Text, Int>) {
+  proved require every row in rows { kind_of(row.cells) == "removed" }
+  claim route.are_distinct(result.0) and has_keys_of(result.1, result.0)
+  claim if problems.is_empty() { (old problems).is_empty() and states_removed(rows, result.0) }
+  claim every list: Route {
+    if (old problems).is_empty() and states_removed(rows, list.removed) {
+      problems.is_empty() and result.0 == list.removed
+    }
+  }
+
+  var names = List<Name>(), lines_by_name = Map<Text, Int>()
+  for index, row in rows {
+    invariant route.are_distinct(names) and has_keys_of(lines_by_name, names)
+    invariant if problems.is_empty() {
+      (old problems).is_empty() and states_removed(rows[..index], names)
+    }
+
+    invariant every list: Route {
+      if (old problems).is_empty() and states_removed(rows, list.removed) {
+        problems.is_empty() and names == list.removed[..index]
+      }
+    }
+
+    {
+      if not is_blank_from(row.cells, 2) { fail row.problem("expected only removed,NAME") }
+      name = Name(bare_name_in(row.cell(1)) else fail row.problem(position.needs_name))
+      if lines_by_name.get(unicode.name_key(name)) is some(line) {
+        fail row.problem(name_is_used(name, line))
+      }
+
+      lines_by_name[unicode.name_key(name)] = row.line
+      names.push(name)
+    } catch problem {
+      problems.push(problem)
+    }
+  }
+
+  (names, lines_by_name)
+}
+
+spec fn has_keys_of(lines_by_name: Map<Text, Int>, names: [Name]) -> Bool {
+  (every name in names { lines_by_name.has(unicode.name_key(name)) })
+    and every key, _ in lines_by_name {
+      any name in names { unicode.name_key(name) == key }
+    }
+}
+
+fn name_is_used(name: Str, line: Int) -> Text { "the name {name} is already used on line {line}" }
+
+// `removed` has the line of each removed name by its key. `earlier` has the mistakes in the cells
+// above these rows, which are reported with their own.
+fn read_cells(
+  rows: [Record],
+  removed: Map<Text, Int>,
+  earlier: [Problem],
+) -> (List<Position>, List<StatedSegment>) {
   proved require alternates(rows)
   claim if succeeds { earlier.is_empty() }
   claim if succeeds {
@@ -207,6 +310,10 @@ fn read_cells(rows: [Record], earlier: [Problem]) -> (List<Position>, List<State
   }
 
   claim if succeeds { route.has_unique_names(result.0) }
+  claim if succeeds {
+    every position in result.0 { not removed.has(position.key()) }
+  }
+
   claim if succeeds {
     every i, position in result.0 { position.cells == rows[2 * i].cells }
   }
@@ -216,7 +323,7 @@ fn read_cells(rows: [Record], earlier: [Problem]) -> (List<Position>, List<State
   }
 
   claim every list: Route {
-    if earlier.is_empty() and describes_cable(rows, list) {
+    if earlier.is_empty() and has_keys_of(removed, list.removed) and describes_cable(rows, list) {
       succeeds and result.0 == list.positions
     }
   }
@@ -228,7 +335,10 @@ fn read_cells(rows: [Record], earlier: [Problem]) -> (List<Position>, List<State
       earlier.is_empty() and positions.size == (index + 1) / 2 and stated.size == index / 2
     }
 
-    invariant every position in positions { lines_by_name.has(position.key()) }
+    invariant every position in positions {
+      lines_by_name.has(position.key()) and not removed.has(position.key())
+    }
+
     invariant every key, _ in lines_by_name {
       any position in positions { position.key() == key }
     }
@@ -242,7 +352,7 @@ fn read_cells(rows: [Record], earlier: [Problem]) -> (List<Position>, List<State
     }
 
     invariant every list: Route {
-      if earlier.is_empty() and describes_cable(rows, list) {
+      if earlier.is_empty() and has_keys_of(removed, list.removed) and describes_cable(rows, list) {
         problems.is_empty() and positions == list.positions[..(index + 1) / 2]
       }
     }
@@ -250,11 +360,12 @@ fn read_cells(rows: [Record], earlier: [Problem]) -> (List<Position>, List<State
     {
       if index % 2 == 0 {
         position = Position.read(row)
-        if lines_by_name.get(position.key()) is some(line) {
-          fail row.problem("the name {position.name} is already used on line {line}")
+        key = position.key()
+        if (lines_by_name.get(key) else removed.get(key)) is some(line) {
+          fail row.problem(name_is_used(position.name, line))
         }
 
-        lines_by_name[position.key()] = row.line
+        lines_by_name[key] = row.line
         positions.push(position)
       } else {
         stated.push(read_segment(row))
@@ -333,6 +444,8 @@ fn check_alternation(rows: [Record]) {
       problems.push(
         row.problem("a length can only be a list's first record, or follow a repair's cut")
       )
+    } else if kind == "removed" {
+      problems.push(row.problem("removed names go at the top of a list, after any length"))
     } else if kind != "position" and kind != "segment" {
       problems.push(row.problem("expected \"position\" or \"segment\", not \"{row.cell(0)}\""))
     } else if kind == previous {

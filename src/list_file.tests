@@ -134,6 +134,86 @@ test "a length is read with the other cells, and compared only if there's no oth
     == ["3: the cable length, 1112 m, is less than the route distance, 1113 m"]
 }
 
+test "removed names are kept in order, and written without spaces around them" {
+  cable = "{west}\nsegment,1113,1150\n{east}\n"
+  list = read(
+    "{each("", "length,1150\n")}REMOVED, Old joint ,,\nremoved,\"\u{a0}J, \"\"2\"\"\"\n{cable}"
+  )
+  expect list.removed == ["Old joint", `J, "2"`] and list.positions.size == 2
+  expect write(list) == "length,1150\nremoved,Old joint\nremoved,\"J, \"\"2\"\"\"\n{cable}"
+}
+
+test "removed names come after any length, and before the first position" {
+  (removed, segment) = ("removed,X", "segment,1113,1150")
+  misplaced = "removed names go at the top of a list, after any length"
+  expect problems_in([west, removed, segment, east]) == ["2: {misplaced}"]
+  expect problems_in([west, segment, east, removed]) == ["4: {misplaced}"]
+  expect problems_in([removed, "length,1150", west, segment, east])
+    == ["2: a length can only be a list's first record, or follow a repair's cut"]
+  expect problems_in([removed, segment, east]) == ["2: a position is missing before this segment"]
+  expect problems_in([removed, west]) == ["0: expected at least two positions and a segment"]
+}
+
+test "a removed name follows the rules for names" {
+  expect problems_in([
+    "length,5",
+    "removed",
+    "removed,\u{200b}",
+    "removed,X\u{1b}",
+    "removed,X,note",
+    "removed,Y",
+    "removed, y\u{a0}",
+    "removed,b",
+    west,
+    "segment,1113,1150",
+    east,
+  ])
+    == [
+      "2: a position needs a name, with no control characters",
+      "3: a position needs a name, with no control characters",
+      "4: a position needs a name, with no control characters",
+      "5: expected only removed,NAME",
+      "7: the name y is already used on line 6",
+      "11: the name B is already used on line 8",
+    ]
+}
+
+test "no kind of space is kept around a removed name, or is a name by itself" {
+  cable = "{west}\nsegment,1113,1150\n{east}"
+  for code in 0..0x10000 {
+    space = Char.of(u32(code)) else continue
+    if not space.is_space() { continue }
+    expect read("removed,\"{space}\"\n{cable}") fails Invalid { .. }
+    list = read("removed,\"{space} X {space}\"\n{cable}") catch _ { continue }
+    expect list.removed == ["X"]
+  }
+}
+
+table Padding | text: Str {
+  nothing     | ""
+  space       | " "
+  no_break    | " \u{a0} "
+  wide        | "\u{3000}"
+  zero_width  | "\u{200b} "
+  separator   | "\u{2028}"
+}
+
+test "any position's name can be remembered, and can't then be used" (
+  core: Text,
+  before: Padding,
+  after: Padding,
+) {
+  name = "\"{before.text}{core.replace("\"", "\"\"")}{after.text}\""
+  text = "position,{name},0,-66\nsegment,1113,1150\nposition,East shore,0,-65.99"
+  named = read(text) catch _ { return }
+  list = read(
+    "removed,{name}\nposition,West shore,0,-66\nsegment,1113,1150\nposition,East shore,0,-65.99"
+  )
+  expect list.removed == [named.positions[0].bare_name()]
+  expect read(write(list)) == list
+  expect read("removed,{name}\n{text}") fails Invalid { .. }
+}
+
 test "a damaged list is read or refused, and never panics" (at: u16, byte: u8?) {
   var bytes =
     copy "{west},\"a, b\"\nsegment,1113,1150,DA\n{east}\nsegment,,9\nposition,C,0,-65.99\n".bytes
@@ -254,6 +334,6 @@ test "a written list that's damaged is never accepted with another length" (
 
 test "any notes survive being written" (notes: Notes) {
   plain = read("{west}\nsegment,1113,1150\n{east}")
-  list = Route(plain.positions, [Segment { ..plain.segments[0], notes }])
+  list = Route(plain.positions, [Segment { ..plain.segments[0], notes }], [])
   expect read(write(list)) == list
 }

@@ -32,6 +32,27 @@ test "check prints a list's totals" with scenarios {
   })
 }
 
+test "a length and removed names aren't counted as positions" with scenarios {
+  with_tool(() => {
+    lines = [
+      "Length,1152,,,",
+      "REMOVED, Old joint ,,,",
+      "position,A,18.0000,-65.0000,",
+      "segment,0,2,300,",
+      "position,B,18.0000,-65.0000,",
+      "segment,1107,1150,850,",
+      "position,C,18.0100,-65.0000,",
+    ]
+    write_file("sheet.csv", "{lines.join("\r\n")}\r\n")
+    expect run_command("check sheet.csv") == printed([
+      "A to C: 3 positions",
+      "route distance: 1107 m",
+      "cable length: 1152 m",
+      "slack: 45 m (4.07%)",
+    ])
+  })
+}
+
 test "a list with no route has no percentage of slack" with scenarios {
   with_tool(() => {
     write_file("coil.csv", "position,A,0,0\nsegment,0,50\nposition,B,0,0\n")
@@ -175,11 +196,58 @@ const later_repair = """
   position,SJ2,18.0580,-64.9340
   """
 
+const twice_revised = """
+  length,75510
+  removed,RJ1
+  removed,RB1
+  removed,RJ2
+  position,St Thomas,18.3420,-64.9780,beach manhole
+  segment,5894,5920,double armor
+  position,AC1,18.2900,-64.9900,alter course
+  segment,12889,13020,single armor
+  position,AC2,18.1800,-64.9500,shelf edge
+  segment,12067,12560,lightweight
+  position,SJ1,18.0718,-64.9360
+  segment,1542,6000
+  position,SJ2,18.0580,-64.9340
+  segment,12045,12520,lightweight
+  position,J1,17.9500,-64.9200,factory joint
+  segment,18845,19790,lightweight
+  position,AC3,17.7800,-64.9300,alter course
+  segment,5590,5700,double armor
+  position,St Croix,17.7450,-64.8920,beach manhole
+
+  """
+
+test "newly removed names follow the old ones, in list order from either shore" with scenarios {
+  with_tool(() => {
+    write_file("second.csv", twice_revised)
+    joints = "position,TJ1,17.7769,-64.9266\nsegment,,21500,spare\nposition,TJ2,17.9540,-64.9205\n"
+    write_file("third.csv", "cut,St Croix,5200,26000\nlength,21500\n{joints}")
+    result = run_command("splice second.csv third.csv")
+    lines = result.stdout.lines()
+    expect lines[..6]
+      == ["length,76210", "removed,RJ1", "removed,RB1", "removed,RJ2", "removed,J1", "removed,AC3"]
+    expect lines[6..14] == twice_revised.lines()[4..12]
+    expect lines[14..] == [
+      "position,SJ2,18.0580,-64.9340",
+      "segment,11599,12010,lightweight",
+      "position,TJ2,17.9540,-64.9205",
+      "segment,19612,21500,spare",
+      "position,TJ1,17.7769,-64.9266",
+      "segment,5092,5200,double armor",
+      "position,St Croix,17.7450,-64.8920,beach manhole",
+    ]
+    expect result.stderr.lines()[2] == "positions removed: J1, AC3"
+  })
+}
+
 test "a repair is still refused once a later one has cut all of it out" with scenarios {
   with_tool(() => {
     write_file("first.csv", revised)
     write_file("later.csv", later_repair)
     expect run_command("splice first.csv later.csv -o second.csv").exit_code == 0
+    expect read_file("second.csv") == twice_revised
     expect run_command("splice second.csv repair.csv -o out") == refused(1, [
       "a position named RJ1 was removed from the list. Has this repair been applied?",
     ])

@@ -11,12 +11,22 @@ pub type Position {
   pub readonly cells: List<Text>,
 }
   // The cells that are written say this name and this place.
-  claim kind_of(@cells) == "position" and name_in(@cells) == @name
+  claim kind_of(@cells) == "position" and name_in(cell_at(@cells, 1)) == @name
   claim latitude_in(@cells) == @place.latitude and longitude_in(@cells) == @place.longitude
   claim not hides_record(@cells)
 
-// Two positions have the same name if they have the same key.
-pub fn Position.key(self) -> Text { unicode.name_key(@name) }
+// What a list remembers of a position that's been removed: a name with no spaces around it.
+pub type Name = Text where bare_name_in(it.trim()) == it
+
+// Two names are the same if they have the same key. `name_key` ignores the spaces too, but proofs
+// can't see that, and need to know that a name keeps its key once it's removed.
+pub fn Position.key(self) -> Text { unicode.name_key(unicode.trim(@name)) }
+
+pub fn Position.bare_name(self) -> Name {
+  claim unicode.name_key(result) == @key()
+
+  Name(unicode.trim(@name))
+}
 
 pub fn Position.read(row: Record) -> Position {
   proved require kind_of(row.cells) == "position"
@@ -27,8 +37,7 @@ pub fn Position.read(row: Record) -> Position {
     if written.cells == row.cells { succeeds and result == written }
   }
 
-  name =
-    name_in(row.cells) else fail row.problem("a position needs a name, with no control characters")
+  name = name_in(row.cell(1)) else fail row.problem(needs_name)
   latitude = latitude_in(row.cells)
     else fail row.problem("latitude must be decimal degrees from -90 to 90, not \"{row.cell(2)}\"")
   longitude = longitude_in(row.cells) else fail row.problem(
@@ -38,8 +47,11 @@ pub fn Position.read(row: Record) -> Position {
   Position { name, place: Place { latitude, longitude }, cells: row.cells }
 }
 
-fn name_in(cells: [Text]) -> Text? {
-  name = cell_at(cells, 1)
+pub const needs_name = "a position needs a name, with no control characters"
+
+pub fn bare_name_in(cell: Str) -> Text? { unicode.trim(try name_in(cell)) }
+
+fn name_in(name: Str) -> Text? {
   if name.is_blank() or name.chars.any(char => char.is_unsafe_to_print() or char is '\n' | '\t') {
     return none
   }

@@ -18,10 +18,15 @@ fn from_records(rows: [Record], list: Route) -> Repair {
       and meters_in(rows[0].cells, 2) == result.cut.start
       and meters_in(rows[0].cells, 3) == result.cut.end
       and list_file.describes(rows[1..], result.laid)
+      and result.laid.removed.is_empty()
   }
 
   first = rows.first() else fail records.invalid(none, "a repair must begin with {cut_form}")
   cut = read_cut(first, list) catch problem { fail Invalid { problems: [problem] } }
+  if rows.first_where(row => row.kind() == "removed") is some(row) {
+    fail records.invalid(row.line, "only a list can have a removed name")
+  }
+
   Repair { cut, laid: list_file.from_records(rows[1..]) }
 }
 

@@ -51,3 +51,8 @@ test "a repair's length comes straight after its cut, and is that of its new cab
   expect problem_in("cut,P0,10,20\n{joints}length,200\n")
     == "5: a length can only be a list's first record, or follow a repair's cut"
 }
+
+test "a repair has no removed names" {
+  expect problem_in("cut,P0,10,20\nlength,200\nRemoved,Z\n{joints}")
+    == "3: only a list can have a removed name"
+}

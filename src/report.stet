@@ -45,6 +45,8 @@ pub fn estimate(list: Route, shore: Shore, distance: Int, found: Estimate) -> Te
 pub fn refusal(list: Route, repair: Repair, reason: Refusal) -> Text {
   match reason {
     :past_the_shore => off_the_cable(list, repair.cut.end)
+    :name_removed(name) =>
+      "a position named {name} was removed from the list. Has this repair been applied?"
     :name_in_use(name) =>
       "the list already has a position named {name}. Has this repair been applied?"
     :out_of_reach(kept, joint, cable) => {

@@ -1,7 +1,7 @@
 // A cable as its list describes it: positions on the seabed, and the segments between them.
 import unicode
 import ./earth { Place }
-import ./position { Position }
+import ./position { Name, Position }
 import ./records
 
 // This is 25 times round the earth. It's only here so that lengths add up without overflow.
@@ -18,21 +18,46 @@ pub type Notes = List<Text> where not records.hides_record(it)
 pub data Segment { route: RouteMeters, cable: CableMeters, notes: Notes } where Int(route) <= cable
 
 // Segment i runs from position i to position i + 1. The first and last positions are the shores.
-pub type Route { pub readonly positions: List<Position>, pub readonly segments: List<Segment> }
-  where segments.size >= 1 and positions.size == segments.size + 1
+pub type Route {
+  pub readonly positions: List<Position>,
+  pub readonly segments: List<Segment>,
+  // The positions that repairs have taken out, with the earliest repair's first.
+  pub readonly removed: List<Name>,
+} where segments.size >= 1 and positions.size == segments.size + 1
   // Every list passes the checks of a file, whether it was read or spliced.
   claim has_unique_names(@positions)
+  claim are_distinct(@removed) and are_unused(@removed, @positions)
   claim is_charted(@positions, @segments)
 
-pub fn Route.new(take positions: List<Position>, take segments: List<Segment>) -> Route {
+pub fn Route.new(
+  take positions: List<Position>,
+  take segments: List<Segment>,
+  take removed: List<Name>,
+) -> Route {
   proved require has_unique_names(positions) and is_charted(positions, segments)
+  proved require are_distinct(removed) and are_unused(removed, positions)
 
-  Route { positions, segments }
+  Route { positions, segments, removed }
 }
 
 pub spec fn has_unique_names(positions: [Position]) -> Bool {
   every later in 0..positions.size {
     every earlier in 0..later { positions[earlier].key() != positions[later].key() }
+  }
+}
+
+pub spec fn are_distinct(names: [Name]) -> Bool {
+  every later in 0..names.size {
+    every earlier in 0..later {
+      unicode.name_key(names[earlier]) != unicode.name_key(names[later])
+    }
+  }
+}
+
+// No position has one of the names.
+pub spec fn are_unused(names: [Name], positions: [Position]) -> Bool {
+  every name in names {
+    every position in positions { position.key() != unicode.name_key(name) }
   }
 }
 
@@ -58,7 +83,7 @@ pub fn Route.reversed(self) -> Route {
     earth.same_both_ways(@positions[i].place, @positions[i + 1].place)
   }
 
-  Route { positions: @positions.reversed(), segments: @segments.reversed() }
+  Route { positions: @positions.reversed(), segments: @segments.reversed(), removed: @removed }
 }
 
 // The exact length of the cable in some segments, for claims.

@@ -74,8 +74,9 @@ fn Model.seen_from(self, shore: Shore) -> Model {
   }
 }
 
-fn Model.csv(self) -> Text {
+fn Model.csv(self, removed: [Text] = []) -> Text {
   var text = "length,{@end().meters}\n"
+  for name in removed { text.add("removed,{name}\n") }
   for index, mark in @marks {
     text.add("position,{mark.name},{mark.place}\n")
     if @spans.get(index) is some(span) {
@@ -168,6 +169,7 @@ fn follow(sea: Sea, legs: [Leg], jobs: [Job]) -> Int {
   var model = Model.starting_at("Beach", Place { latitude: sea.latitude, longitude: sea.longitude })
   model.lay("P", legs)
   var list = list_file.read(model.csv()), applied = List<splice.Repair>(), overlaps = 0
+  var removed = List<Text>()
   expect_faults_on(list, model)
 
   for number, job in jobs {
@@ -195,22 +197,21 @@ fn follow(sea: Sea, legs: [Leg], jobs: [Job]) -> Int {
     if lost.any(mark => mark.name.starts_with("R")) { overlaps += 1 }
 
     model = expected.seen_from(job.shore)
+    for mark in lost { removed.push(mark.name) }
     written = list_file.write(spliced.revised)
-    expect written == model.csv()
+    expect written == model.csv(removed)
     list = list_file.read(written)
     expect list == spliced.revised
     expect_faults_on(list, model)
 
     applied.push(repair)
     for earlier in applied {
-      if earlier.laid.positions.any(joint => model.marks.any(mark => mark.name == joint.name)) {
-        if earlier.cut.end > model.end().meters {
-          expect splice.apply(list, earlier) fails :past_the_shore
-        } else {
-          expect splice.apply(list, earlier) fails :name_in_use(_)
-        }
+      if earlier.laid.positions.any(joint => removed.has(joint.name)) {
+        expect splice.apply(list, earlier) fails :name_removed(_)
+      } else if earlier.cut.end > model.end().meters {
+        expect splice.apply(list, earlier) fails :past_the_shore
       } else {
-        expect splice.apply(list, earlier) fails _
+        expect splice.apply(list, earlier) fails :name_in_use(_)
       }
     }
   }

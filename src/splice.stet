@@ -1,8 +1,9 @@
 // Cuts a stretch out of a cable, and puts a repair's joints and new cable in its place.
 part proofs/splice, proofs/faults
 
+import unicode
 import ./earth
-import ./position { Position }
+import ./position { Name, Position }
 import ./route { CableMeters, Route, Segment, Shore, cable_in }
 
 // The stretch that's cut out, in meters of the old cable from one shore.
@@ -15,6 +16,7 @@ pub data Repair { cut: Cut, laid: Route }
 pub data Spliced { revised: Route, removed: List<Position> }
 
 pub type Refusal =
+  | name_removed(Text)
   | past_the_shore
   | name_in_use(Text)
   | out_of_reach(kept: Position, joint: Position, cable: CableMeters)
@@ -132,8 +134,22 @@ spec fn removes_cut(list: Route, cut: Cut, spliced: Spliced) -> Bool {
   }
 }
 
+// The names are the earlier ones, and then each position's, without the spaces around it.
+spec fn adds_names(names: [Name], earlier: [Name], positions: [Position]) -> Bool {
+  names.size == earlier.size + positions.size
+    and names[..earlier.size] == earlier
+    and every index, position in positions {
+      names[earlier.size + index] == unicode.trim(position.name)
+    }
+}
+
 spec fn has_name(list: Route, named: Position) -> Bool {
   any position in list.positions { position.key() == named.key() }
+}
+
+// The name is that of one of the list's positions, or of one that's been removed from it.
+spec fn knows_name(list: Route, named: Position) -> Bool {
+  has_name(list, named) or any name in list.removed { unicode.name_key(name) == named.key() }
 }
 
 spec fn has_new_names(laid: Route, list: Route) -> Bool {
@@ -172,11 +188,13 @@ spec fn is_in_reach(list: Route, start: Int, end: Int, laid: Route) -> Bool {
 }
 
 pub fn apply(list: Route, repair: Repair) -> Spliced {
-  // A repair is accepted if and only if its cut is on the cable, its names are new, and the old
-  // cable reaches its joints. A refusal gives the first of those that's false.
+  // A repair is accepted if and only if it has no removed name, its cut is on the cable, its names
+  // are new, and the old cable reaches its joints. A refusal gives the first of those that's false.
   claim {
     (cut, length) = (repair.cut, cable_in(list.segments))
-    if cut.end > length {
+    if not route.are_unused(list.removed, repair.laid.positions) {
+      fails :name_removed(_)
+    } else if cut.end > length {
       fails :past_the_shore
     } else if not has_new_names(repair.laid, list) {
       fails :name_in_use(_)
@@ -228,7 +246,20 @@ pub fn apply(list: Route, repair: Repair) -> Spliced {
     }
   }
 
+  // The list remembers the names that it did, and then those of the positions that came out.
+  claim if succeeds {
+    adds_names(result.revised.removed, list.removed, result.removed)
+  }
+
+  // So no name is ever forgotten.
+  claim if succeeds {
+    every named: Position {
+      if knows_name(list, named) { knows_name(result.revised, named) }
+    }
+  }
+
   (cut, laid, length) = (repair.cut, repair.laid, list.cable_length())
+  if removed_name(list, laid) is some(name) { fail Refusal.name_removed(name) }
   if cut.end > length { fail Refusal.past_the_shore }
   if name_in_use(list, laid) is some(name) { fail Refusal.name_in_use(name) }
 
@@ -241,6 +272,12 @@ pub fn apply(list: Route, repair: Repair) -> Spliced {
 
   proof repair_is_in_place(list, repair, spliced, near, far)
   proof cut_is_gone(list, repair, spliced, near, far)
+  prove every named: Position {
+    if knows_name(list, named) { knows_name(spliced.revised, named) }
+  } by {
+    name_is_kept(list, repair, spliced, near, far, named)
+  }
+
   spliced
 }
 
@@ -250,11 +287,20 @@ pub fn is_applied_once(list: Route, repair: Repair, later: [Repair]) -> Bool {
 
   var revised = apply(list, repair).revised catch _ { return true }
   for other in later {
+    invariant knows_name(revised, repair.laid.positions[0])
+
     revised = apply(revised, other).revised catch _ { continue }
   }
 
   _ = apply(revised, repair) catch _ { return true }
   false
+}
+
+fn removed_name(list: Route, laid: Route) -> Text? {
+  claim (result is none) == route.are_unused(list.removed, laid.positions)
+
+  removed = Set.of(list.removed.map(name => unicode.name_key(name)))
+  laid.positions.first_where(position => removed.has(position.key()))?.name
 }
 
 // A repair can't even reuse the name of a position that it removes. That's what stops the same
@@ -269,6 +315,11 @@ fn name_in_use(list: Route, laid: Route) -> Text? {
 // Here `start`, `end` and the order of `laid` all go from the first shore.
 fn replace_stretch(list: Route, start: Int, end: Int, laid: Route) -> Spliced {
   proved require 0 <= start <= end <= cable_in(list.segments) and has_new_names(laid, list)
+  proved require route.are_unused(list.removed, laid.positions)
+  claim if succeeds {
+    adds_names(result.revised.removed, list.removed, result.removed)
+  }
+
   claim if is_in_reach(list, start, end, laid) { succeeds } else { fails :out_of_reach(_, _, _) }
   claim if succeeds {
     cable_in(result.revised.segments)
@@ -310,7 +361,11 @@ fn replace_stretch(list: Route, start: Int, end: Int, laid: Route) -> Spliced {
   // The far stub is charted toward its joint, which is against the list's direction.
   proof earth.same_both_ways(list.positions[far.segment + 1].place, laid.shore(:last).place)
 
-  // These two are why the revised list passes `check`.
+  removed = list.positions[near.segment + 1..far.segment + 1]
+  names = with_names_of(list.removed, removed)
+
+  // These are why the revised list passes `check`.
+  proof removed_stay_unique(list, laid, near.segment, far.segment, names)
   proof names_stay_unique(list, laid, near.segment, far.segment)
   proof stays_charted(list, laid, near.segment, far.segment, near_stub, far_stub)
   revised = Route(
@@ -320,10 +375,24 @@ fn replace_stretch(list: Route, start: Int, end: Int, laid: Route) -> Spliced {
       + laid.segments
       + [far_stub]
       + list.segments[far.segment + 1..],
+    names,
   )
 
   proof same_tail(list, revised, far.segment + 1, cable_in(list.segments) - end)
-  Spliced { revised, removed: copy list.positions[near.segment + 1..far.segment + 1] }
+  Spliced { revised, removed: copy removed }
+}
+
+fn with_names_of(earlier: [Name], positions: [Position]) -> List<Name> {
+  claim adds_names(result, earlier, positions)
+
+  var names = copy earlier
+  for index, position in positions {
+    invariant adds_names(names, earlier, positions[..index])
+
+    names.push(position.bare_name())
+  }
+
+  names
 }
 
 // Returns what's left of a segment that was cut. The ship lifts the cut end and lays it down at the

@@ -85,6 +85,16 @@ test "a repair can't reuse a name, even one that it removes" {
   expect apply(three_segments(), Repair { cut, laid }) fails :name_in_use("p1")
 }
 
+test "a repair can't use a removed name, wherever its cut is" {
+  list = three_segments()
+  revised = apply(list, repair_of(list, Cut { shore: :last, start: 300, end: 800 }, 50)).revised
+  expect revised.removed == ["P1", "P2"]
+
+  laid = list_file.read("position,Z,0,0\nsegment,,300\nposition, p2 ,0,0")
+  cut = Cut { shore: :first, start: 0, end: each(0, 5000) }
+  expect apply(revised, Repair { cut, laid }) fails :name_removed("p2")
+}
+
 // This lists the cable a meter at a time, by each meter's note, with the names in between.
 fn unrolled(list: Route) -> List<Text> {
   var items: List<Text> = ["at {list.positions[0].name}"]

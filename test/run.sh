@@ -26,7 +26,7 @@ grep -qx 'cable length: 23000000 m - 100 m removed + 900 m inserted = 23000800 m
 
 # Every line outside the repair is as it was.
 {
-  echo length,23000800
+  printf '%s\n' length,23000800 removed,P100000
   head -n 199999 long.csv
   printf '%s\n' segment,65,65,LW position,RJ2,0,-0.0004 segment,89,900,spare \
     position,RJ1,0,0.0004 segment,65,65,LW
@@ -37,6 +37,22 @@ cmp expected.csv revised.csv
 # A list can go down a pipe.
 "$PROGRAM" splice long.csv repair.csv 2> err | "$PROGRAM" check /dev/stdin > out
 grep -qx 'cable length: 23000800 m' out
+
+# A repair that cuts out all but the shores leaves 200,001 names to remember, RJ1 among them.
+cat > whole.csv <<END
+cut,P0,0,23000800
+position,WJ1,0,-100
+segment,,24000000
+position,WB,0,0
+segment,,12000000
+position,WJ2,0,100
+END
+"$PROGRAM" splice revised.csv whole.csv -o relaid.csv 2> err
+[ "$(grep -c '^removed,' relaid.csv)" = 200001 ]
+code=0
+"$PROGRAM" splice relaid.csv repair.csv > out 2> err || code=$?
+[ "$code" = 1 ]
+grep -q 'RJ1 was removed' err
 
 # A link to the old list doesn't get it overwritten.
 cp long.csv original.csv

@@ -7,14 +7,17 @@ proof fn written_table_is_list(bytes: [u8], list: Route) {
   require cable_in(list.segments) <= Int.max_value()
   claim is_written(bytes, list)
 
+  start = 1 + list.removed.size
   csv.written_table_reads_back(bytes, rows_of(list), ',', false)
-  prove every i in 0..2 * list.segments.size + 2 {
+  prove every i in 0..row_count(list) {
     row_of(list, i).size > 0 and not records.is_blank_cell(row_of(list, i)[0])
   } by {
     if i == 0 {
       prove utf8_chars("length")[0] == 'l'
-    } else if i % 2 == 1 {
-      position_is_not_blank(list.positions[i / 2])
+    } else if i < start {
+      prove utf8_chars("removed")[0] == 'r'
+    } else if (i - start) % 2 == 0 {
+      position_is_not_blank(list.positions[(i - start) / 2])
     } else {
       prove utf8_chars("segment")[0] == 's'
     }
@@ -36,7 +39,9 @@ proof fn written_rows_describe(bytes: [u8], rows: [Record], list: Route) {
   prove every i in 0..rows.size { rows[i].cells == row_of(list, i) }
 
   meters_read_back(rows[0].cells, 1, cable_in(list.segments))
-  cable_rows_describe(rows[1..], list)
+  start = 1 + list.removed.size
+  prove states_removed(rows[1..start], list.removed)
+  cable_rows_describe(rows[start..], list)
 }
 
 proof fn cable_rows_describe(rows: [Record], list: Route) {
@@ -61,4 +66,18 @@ proof fn cable_rows_describe(rows: [Record], list: Route) {
 proof fn meters_read_back(cells: [Text], index: Size, meters: Int) {
   require 0 <= meters <= Int.max_value() and index < cells.size and cells[index] == "{meters}"
   claim not cell_at(cells, index).is_empty() and meters_in(cells, index) == meters
+}
+
+proof fn removed_end_at_cable(rows: [Record], list: Route, count: Int) {
+  spec size = list.removed.size
+
+  require size <= rows.size and states_removed(rows[..size], list.removed)
+  require describes_cable(rows[size..], list)
+  require 0 <= count <= rows.size and every i in 0..count { kind_of(rows[i].cells) == "removed" }
+  require count == rows.size or kind_of(rows[count].cells) != "removed"
+
+  claim count == size
+
+  prove kind_of(rows[size..][0].cells) == "position"
+  prove if count < size { kind_of(rows[..size][count].cells) == "removed" }
 }

@@ -21,6 +21,23 @@ proof fn names_stay_unique(list: Route, laid: Route, near: Int, far: Int) {
   )
 }
 
+proof fn removed_stay_unique(list: Route, laid: Route, near: Int, far: Int, names: [Name]) {
+  require 0 <= near <= far < list.segments.size and has_new_names(laid, list)
+  require route.are_unused(list.removed, laid.positions)
+  require adds_names(names, list.removed, list.positions[near + 1..far + 1])
+  claim route.are_distinct(names)
+  claim route.are_unused(
+    names,
+    list.positions[..near + 1] + laid.positions + list.positions[far + 1..],
+  )
+
+  spec earlier = list.removed.size
+  prove every i in 0..earlier { names[i] == list.removed[i] }
+  prove every i in earlier..names.size {
+    unicode.name_key(names[i]) == list.positions[near + 1 + i - earlier].key()
+  }
+}
+
 proof fn stays_charted(
   list: Route,
   laid: Route,
@@ -81,6 +98,31 @@ proof fn cut_is_in_one_place(list: Route, start: Int, end: Int, laid: Route, nea
       if is_cut_in(list, start, end, other_near, other_far) {
         other_near == near and other_far == far
       }
+    }
+  }
+}
+
+proof fn name_is_kept(
+  list: Route,
+  repair: Repair,
+  spliced: Spliced,
+  near: Int,
+  far: Int,
+  named: Position,
+) {
+  require is_spliced(list, repair, spliced, near, far) and knows_name(list, named)
+  require adds_names(spliced.revised.removed, list.removed, spliced.removed)
+  claim knows_name(spliced.revised, named)
+
+  spec (revised, earlier) = (spliced.revised, list.removed.size)
+  prove every i in 0..earlier { revised.removed[i] == list.removed[i] }
+  prove every i in 0..list.positions.size {
+    if i <= near {
+      revised.positions[i] == list.positions[i]
+    } else if i <= far {
+      unicode.name_key(revised.removed[earlier + i - near - 1]) == list.positions[i].key()
+    } else {
+      revised.positions[i + revised.positions.size - list.positions.size] == list.positions[i]
     }
   }
 }
