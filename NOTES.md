@@ -1,10 +1,7 @@
 # Notes
 
 ## Open questions
-- **Should a segment's slack, or a joint's distance from its end of the cut, have a limit?** Today the cable only has to be long enough. So 266800 typed for 26680 passes `check`, and a short repair is accepted with its joints in the wrong order. A limit could refuse a real bight.
-- **May a repair leave the cable no longer than it was?** SPEC.md says that every repair adds slack, but cutting out an old repair's loop could shorten the cable. Such a repair is applied, with a warning. One that adds cable, but even more route, leaves less slack and gets no warning.
-- **May a segment have no slack?** SPEC.md says that cable length exceeds route distance. Equal lengths are accepted, as on a stretch over land. Less cable than route is refused.
-- **What do the operator's files look like?** SPEC.md gives no format, so the lists and repairs are CSV, with coordinates in decimal degrees.
+None.
 
 ## Rules that must always hold
 1. The new cable length is the old length, minus what was removed, plus what was inserted, in whole meters.
@@ -20,6 +17,10 @@
 11. Every revised list states its true length, passes `check`, and reads back the same, removed names included.
 
 ## Other rules
+- The files are CSV.
+- Slack has no upper limit, nor has a joint's distance from the cut, since a real bight can be any shape. The cable only has to be long enough.
+- A segment may have no slack.
+- A repair that adds no cable is applied, with a warning. One that adds cable but leaves less slack gets none.
 - A position exactly at either end of a cut is removed, and the joint takes its place. A shore is never removed: a cut that reaches one leaves a segment of 0 m between it and the joint.
 - A cut may start and end at the same distance, for a clean break.
 - What's left of a cut segment keeps its notes, and its route distance is charted again to the joint.
