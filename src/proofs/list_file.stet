@@ -40,7 +40,6 @@ proof fn written_rows_describe(bytes: [u8], rows: [Record], list: Route) {
 
   meters_read_back(rows[0].cells, 1, cable_in(list.segments))
   start = 1 + list.removed.size
-  prove states_removed(rows[1..start], list.removed)
   cable_rows_describe(rows[start..], list)
 }
 
@@ -77,7 +76,4 @@ proof fn removed_end_at_cable(rows: [Record], list: Route, count: Int) {
   require count == rows.size or kind_of(rows[count].cells) != "removed"
 
   claim count == size
-
-  prove kind_of(rows[size..][0].cells) == "position"
-  prove if count < size { kind_of(rows[..size][count].cells) == "removed" }
 }

@@ -32,7 +32,6 @@ proof fn removed_stay_unique(list: Route, laid: Route, near: Int, far: Int, name
   )
 
   spec earlier = list.removed.size
-  prove every i in 0..earlier { names[i] == list.removed[i] }
   prove every i in earlier..names.size {
     unicode.name_key(names[i]) == list.positions[near + 1 + i - earlier].key()
   }
@@ -83,10 +82,6 @@ proof fn cut_is_gone(list: Route, repair: Repair, spliced: Spliced, near: Int, f
   prove every index in 1..list.segments.size {
     spliced.removed.has(list.positions[index]) == (near < index <= far)
   }
-
-  prove every index in 1..list.segments.size {
-    has_name(spliced.revised, list.positions[index]) == not (near < index <= far)
-  }
 }
 
 proof fn cut_is_in_one_place(list: Route, start: Int, end: Int, laid: Route, near: Int, far: Int) {
@@ -113,16 +108,4 @@ proof fn name_is_kept(
   require is_spliced(list, repair, spliced, near, far) and knows_name(list, named)
   require adds_names(spliced.revised.removed, list.removed, spliced.removed)
   claim knows_name(spliced.revised, named)
-
-  spec (revised, earlier) = (spliced.revised, list.removed.size)
-  prove every i in 0..earlier { revised.removed[i] == list.removed[i] }
-  prove every i in 0..list.positions.size {
-    if i <= near {
-      revised.positions[i] == list.positions[i]
-    } else if i <= far {
-      unicode.name_key(revised.removed[earlier + i - near - 1]) == list.positions[i].key()
-    } else {
-      revised.positions[i + revised.positions.size - list.positions.size] == list.positions[i]
-    }
-  }
 }
