@@ -51,7 +51,7 @@ START and END are meters of the old cable from SHORE, and the positions are list
 
 ## What can still get through
 
-- A file with no `length` can be cut short unnoticed, or have a cable length that's typed too long. Even with one, a cut that loses no cable can pass, such as one inside the last line.
+- A file with no `length` can be cut short unnoticed, or have a cable length that's typed too long. Even with one, it can pass if it has lost no cable, as when it stops part way through its last line.
 - A comma after a filled ROUTE can pass, as in `segment,0,2,300`, which is 2 m of cable. So can one after three digits, as in `segment,,120,500`. A `length` catches both.
 - Positions that were removed before lists had `removed` records aren't remembered. So a repair that had been cut out whole by then can go in again.
 
@@ -67,7 +67,7 @@ Proved, for every list and every repair:
 - A repair that's been applied is refused from then on, however many later repairs have cut into it.
 
 Proved, for the files:
-- A list's records are accepted if and only if any removed names are at the top, the positions and segments alternate, their cells can be read, no note hides a record, no cable length looks as if it has a comma, the names are unique, and each segment has enough cable and a route distance that agrees with the chart, and any `length` is first and true. The list is then just what they say.
+- A list's records are accepted if and only if any removed names are at the top, the positions and segments alternate, their cells can be read, no note hides a record, no cable length looks as if it has a comma, the names are unique, each segment has enough cable and a route distance that agrees with the chart, and any `length` is first and true. The list is then just what they say.
 - A list or a repair that states its length is accepted only if its cable adds up to exactly that.
 - A repair that's read has the shore, the cut and the new cable that its records say, and no removed names.
 - The text of every list that's written begins with its true length, passes `check`, and reads back as the same list, removed names included.
