@@ -272,6 +272,8 @@ fn read_removed(rows: [Record], edit problems: List<Problem>) -> (List<Name>, Ma
 
     {
       if not is_blank_from(row.cells, 2) { fail row.problem("expected only removed,NAME") }
+
+      // allow(slow-guard): it only goes over this one name again
       name = Name(bare_name_in(row.cell(1)) else fail row.problem(position.needs_name))
       if lines_by_name.get(unicode.name_key(name)) is some(line) {
         fail row.problem(name_is_used(name, line))
