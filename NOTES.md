@@ -1,7 +1,7 @@
 # Notes
 
 ## Open questions
-None.
+- Should readings that point away from each other show two faults? A ship at a joint between two faults would get one toward each shore. Their stretches lie as if they had passed each other, so `search` refuses them, and asks about a missing repair. Each can be searched from a file of its own.
 
 ## Rules that must always hold
 1. The new cable length is the old length, minus what was removed, plus what was inserted, in whole meters.
@@ -15,6 +15,9 @@ None.
 9. A repair is refused only if its file has a mistake, its cut is off the cable, it reuses a name, even a removed one, or the old cable can't reach a joint.
 10. A file that states its length is accepted only if its cable adds up to exactly that.
 11. Every revised list states its true length, passes `check`, and reads back the same, removed names included.
+12. If there's one fault and every reading is within its error, one stretch is printed, and it holds the fault. It never holds a point that a reading rules out.
+13. The order of the readings never changes what's printed on standard output.
+14. A stretch's `cable` lines add up to exactly its length.
 
 ## Other rules
 - The files are CSV.
@@ -34,3 +37,8 @@ None.
 - A list's mistakes are reported in stages: the order of its records, then their cells, then each segment's lengths, and last the stated `length`. A stage runs only if those before it found nothing.
 - The revised list keeps each position's cells as they were written. It has LF line endings, no blank lines, and every route distance filled in.
 - `-o` replaces an existing file, unless that's the list or the repair. No command prints into one of its inputs either, as after `>> LIST`. But `> LIST` empties the list before the tool starts.
+- A mistaken reading is reported once, for the first thing that's wrong with it. A file with no readings is refused.
+- The message says that a name was removed whether it's a reading's FROM or its TOWARD.
+- EXCESS is digits and at most one point, straight before the `%`. So `.7%` is read, but `+1%`, `1 %` and `0.700%` aren't.
+- The two readings that are said to disagree are the one whose stretch ends first, in list order, and the one whose stretch starts last. If readings disagree toward both shores, only those toward the last shore are reported.
+- `search` trims a note of spaces of any kind. Each control character that's left becomes one space, so CR LF becomes two. Marks that change the direction of text count as control characters, as they do in names.
