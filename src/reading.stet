@@ -4,6 +4,8 @@ import ./route { Shore }
 // A stretch of cable, in meters from the first shore. Both ends are in it.
 pub data Stretch { start: Int, end: Int } where 0 <= start <= end
 
+pub fn Stretch.holds(self, point: Int) -> Bool { @start <= point <= @end }
+
 pub const max_meters = 1_000_000_000
 
 pub type Meters = Int where 0 <= it <= max_meters

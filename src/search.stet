@@ -1,6 +1,6 @@
-// Combines the stretches that test readings allow into those that the ship has to search.
+// Combines what test readings allow into stretches for the ship to search, and says what's in them.
 import ./reading { Stretch }
-import ./route { Shore }
+import ./route { Route, Shore }
 
 // What the reading on a line of a file saw: a fault somewhere in this stretch.
 pub data Sighting { line: Int, toward: Shore, stretch: Stretch }
@@ -35,4 +35,21 @@ fn reconcile(outward: Stretch, back: Stretch) -> List<Stretch> {
   if outward.end < back.start { return [outward, back] }
   if outward.start > back.end { fail Conflict.passed(outward.start - back.end) }
   [Stretch { start: max(outward.start, back.start), end: min(outward.end, back.end) }]
+}
+
+// Something that's in a stretch: a position, or so many meters of a segment, by its index.
+pub type Piece = position(Size) | cable(segment: Size, meters: Int)
+
+// Returns each position in the stretch, and each segment with a meter or more in it, in list order.
+pub fn pieces(list: Route, stretch: Stretch) -> List<Piece> {
+  var found = List<Piece>(), passed = 0
+  for index, segment in list.segments {
+    if stretch.holds(passed) { found.push(:position(index)) }
+    meters = min(passed + segment.cable, stretch.end) - max(passed, stretch.start)
+    if meters > 0 { found.push(:cable(index, meters)) }
+    passed += segment.cable
+  }
+
+  if stretch.holds(passed) { found.push(:position(list.segments.size)) }
+  found
 }

@@ -1,3 +1,5 @@
+import ./samples { list_of }
+
 // Each sighting is a shore, a start and an end, and they're on lines 1, 2 and so on.
 fn faults_of(seen: [(Shore, Int, Int)]) -> List<(Int, Int)> {
   sightings = List.filled_by(seen.size, index => {
@@ -53,4 +55,25 @@ test "stretches that fall short of each other are two faults, in list order" {
 test "stretches that have passed each other are refused" {
   expect faults_of([(:last, 51, 90), (:first, 10, 50)]) fails :passed(1)
   expect faults_of([(:last, 60, 90), (:last, 70, 99), (:first, 10, 50)]) fails :passed(20)
+}
+
+// P0 is at 0 m, P1 and P2 are both at 112 m, and P3 is at 336 m.
+fn pieces_of(start: Int, end: Int) -> List<Piece> {
+  list = list_of([1, 0, 2].map(steps => samples.Stretch { steps, slack: 0 }))
+  pieces(list, Stretch { start, end })
+}
+
+test "a stretch has just its own part of each segment" {
+  expect pieces_of(10, 11) == [:cable(0, 1)]
+  expect pieces_of(100, 120) == [:cable(0, 12), :position(1), :position(2), :cable(2, 8)]
+}
+
+test "a position at either end is in a stretch, but the segment beyond it isn't" {
+  expect pieces_of(0, 112) == [:position(0), :cable(0, 112), :position(1), :position(2)]
+  expect pieces_of(112, 336) == [:position(1), :position(2), :cable(2, 224), :position(3)]
+}
+
+test "a single point has no cable" {
+  expect pieces_of(112, 112) == [:position(1), :position(2)]
+  expect pieces_of(50, 50).is_empty()
 }
