@@ -28,6 +28,8 @@ pub fn Position.bare_name(self) -> Name {
   Name(unicode.trim(@name))
 }
 
+pub fn Position.notes(self) -> [Text] { @cells[4..] }
+
 pub fn Position.read(row: Record) -> Position {
   proved require kind_of(row.cells) == "position"
   claim if succeeds { result.cells == row.cells }

@@ -1,8 +1,12 @@
 // The text that the commands print for people.
+import arrays
+import unicode
 import ./earth
 import ./fault { Estimate }
 import ./position { Position }
+import ./reading { Stretch }
 import ./route { Route, Shore }
+import ./search { Piece }
 import ./splice { Refusal, Repair, Spliced }
 
 pub fn summary(list: Route) -> Text {
@@ -40,6 +44,56 @@ pub fn estimate(list: Route, shore: Shore, distance: Int, found: Estimate) -> Te
     cable length: {distance} m from {near.name}, {list.cable_length() - distance} m from {far.name}
     route distance: {fault.route_distance_to(list, shore, spot)} m from {near.name}
     """
+}
+
+pub fn faults(list: Route, stretches: [Stretch]) -> Text {
+  List
+    .filled_by(stretches.size, index => {
+      "fault {index + 1} of {stretches.size}: {describe_stretch(list, stretches[index])}"
+    })
+    .join("\n")
+}
+
+fn describe_stretch(list: Route, stretch: Stretch) -> Text {
+  (first, last, length) = (list.shore(:first), list.shore(:last), list.cable_length())
+  [start, middle, end] = arrays.map(
+    [stretch.start, (stretch.start + stretch.end) / 2, stretch.end],
+    distance => fault.locate(list, :first, distance) else panic("the stretch is on the cable"),
+  )
+
+  var text = """
+    {stretch.start} m to {stretch.end} m of cable from {first.name}, {length - stretch.end} m to {length - stretch.start} m from {last.name}
+    route distance: {fault.route_distance_to(list, :first, start.spot)} m to {fault.route_distance_to(list, :first, end.spot)} m from {first.name}
+    middle: {middle.place}
+    start: {start.place}
+    """
+  for piece in search.pieces(list, stretch) { text.add("\n{describe_piece(list, piece)}") }
+  text.add("\nend: {end.place}")
+  text
+}
+
+fn describe_piece(list: Route, piece: Piece) -> Text {
+  match piece {
+    :position(index) => {
+      position = list.positions[index]
+      "position: {position.name} at {position.place}{in_parentheses(position.notes())}"
+    }
+    :cable(index, meters) => "cable: {meters} m{in_parentheses(list.segments[index].notes)}"
+  }
+}
+
+fn in_parentheses(notes: [Text]) -> Text {
+  shown = notes.map(note => on_one_line(unicode.trim(note))).filter(note => not note.is_blank())
+  if shown.is_empty() { "" } else { " ({shown.join(", ")})" }
+}
+
+fn on_one_line(note: Str) -> Text {
+  var line = ""
+  for char in note.chars {
+    line.push_char(if char.is_unsafe_to_print() { ' ' } else { char })
+  }
+
+  line
 }
 
 pub fn refusal(list: Route, repair: Repair, reason: Refusal) -> Text {
