@@ -4,10 +4,12 @@ import io
 import system
 import ./fault
 import ./list_file
+import ./readings_file
 import ./records
 import ./repair_file
 import ./report
 import ./route { Route }
+import ./search
 import ./splice
 
 // Checks and repairs an undersea cable's route position list. All lengths are in whole meters.
@@ -16,6 +18,8 @@ type Command =
   | check(list: cli.File)
   // estimate where a fault is, from its distance along the cable
   | locate(list: cli.File, meters: Int, Locate)
+  // turn test readings into a stretch of cable to search
+  | search(list: cli.File, readings: cli.File)
   // apply a repair, and write the revised list
   | splice(list: cli.File, repair: cli.File, Splice)
 
@@ -74,10 +78,10 @@ fn protect_inputs(inputs: [cli.File], out: Path?) {
   }
 }
 
-fn print_report(text: Str, source: cli.File) {
-  claim before Console.print(_) { protect_inputs([source], none) returned _ }
+fn print_report(text: Str, inputs: [cli.File]) {
+  claim before Console.print(_) { protect_inputs(inputs, none) returned _ }
 
-  protect_inputs([source], none) catch io.Error(e) { fail Failure.unwritten(e.unquoted()) }
+  protect_inputs(inputs, none) catch io.Error(e) { fail Failure.unwritten(e.unquoted()) }
   Console.print(text)
 }
 
@@ -87,7 +91,20 @@ fn locate(source: cli.File, shore_name: Str, distance: Int) {
     list.shore_named(shore_name) else fail Failure.refused(report.not_a_shore(list, shore_name))
   found = fault.locate(list, shore, distance)
     else fail Failure.refused(report.off_the_cable(list, distance))
-  print_report(report.estimate(list, shore, distance, found), source)
+  print_report(report.estimate(list, shore, distance, found), [source])
+}
+
+fn find_faults(list_source: cli.File, readings_source: cli.File) {
+  list = read_list(list_source)
+  sightings = readings_file.read(read_bytes(readings_source), list) catch records.Invalid(e) {
+    fail Failure.invalid(readings_source.text(), e.problems)
+  }
+
+  faults = search.faults(sightings) catch reason {
+    fail Failure.refused(report.conflict(list, reason))
+  }
+
+  print_report(report.faults(list, faults), [list_source, readings_source])
 }
 
 fn write_list(list: Route, out: Path?, inputs: [cli.File]) {
@@ -130,8 +147,9 @@ fn run(command: Command) {
   claim never uses Stdout except [print_report, write_list]
 
   match command {
-    :check(list) => print_report(report.summary(read_list(list)), list)
+    :check(list) => print_report(report.summary(read_list(list)), [list])
     :locate(list, meters, options) => locate(list, options.from, meters)
+    :search(list, readings) => find_faults(list, readings)
     :splice(list, repair, options) => apply_repair(list, repair, options.out?.path())
   }
 }

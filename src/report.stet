@@ -6,7 +6,7 @@ import ./fault { Estimate }
 import ./position { Position }
 import ./reading { Stretch }
 import ./route { Route, Shore }
-import ./search { Piece }
+import ./search { Conflict, Piece }
 import ./splice { Refusal, Repair, Spliced }
 
 pub fn summary(list: Route) -> Text {
@@ -62,7 +62,7 @@ fn describe_stretch(list: Route, stretch: Stretch) -> Text {
   )
 
   var text = """
-    {stretch.start} m to {stretch.end} m of cable from {first.name}, {length - stretch.end} m to {length - stretch.start} m from {last.name}
+    {extent(stretch)} of cable from {first.name}, {length - stretch.end} m to {length - stretch.start} m from {last.name}
     route distance: {fault.route_distance_to(list, :first, start.spot)} m to {fault.route_distance_to(list, :first, end.spot)} m from {first.name}
     middle: {middle.place}
     start: {start.place}
@@ -95,6 +95,20 @@ fn on_one_line(note: Str) -> Text {
 
   line
 }
+
+pub fn conflict(list: Route, reason: Conflict) -> Text {
+  match reason {
+    :disagree(earlier, later) => {
+      (one, other) = if earlier.line < later.line { (earlier, later) } else { (later, earlier) }
+      allowed =
+        "{extent(one.stretch)} and {extent(other.stretch)} of cable from {list.shore(:first).name}"
+      "the readings on lines {one.line} and {other.line} disagree: they allow {allowed}"
+    }
+    :passed(meters) => "the readings toward the two shores have passed each other by {meters} m. Is the list missing a repair?"
+  }
+}
+
+fn extent(stretch: Stretch) -> Text { "{stretch.start} m to {stretch.end} m" }
 
 pub fn refusal(list: Route, repair: Repair, reason: Refusal) -> Text {
   match reason {

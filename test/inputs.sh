@@ -4,7 +4,8 @@ set -eu
 
 printf '%s\n' position,A,0,0 segment,111,115 position,B,0,0.001 > list.csv
 printf '%s\n' cut,A,50,60 position,X,0,0.0004 segment,,90 position,Y,0,0.0005 > repair.csv
-for input in list repair; do
+printf '%s\n' reading,A,B,50,5,0% > readings.csv
+for input in list repair readings; do
   cp $input.csv $input.original
   ln $input.csv $input.hard
   ln -s $input.csv $input.soft
@@ -16,6 +17,7 @@ expect_refused() {
   eval "\"\$PROGRAM\" $1" 2> err || code=$?
   cmp list.original list.csv
   cmp repair.original repair.csv
+  cmp readings.original readings.csv
   [ "$code" = 3 ]
   grep -q 'is one of the inputs' err
 }
@@ -24,6 +26,8 @@ for name in csv hard soft; do
   for redirection in '>>' '1<>'; do
     expect_refused "check list.csv $redirection list.$name"
     expect_refused "locate list.csv 5 --from A $redirection list.$name"
+    expect_refused "search list.csv readings.csv $redirection list.$name"
+    expect_refused "search list.csv readings.csv $redirection readings.$name"
   done
 
   for way in '>>' '1<>' '-o' '-o /dev/stdout >>'; do
