@@ -14,6 +14,19 @@ grep -qx 'cable length: 23000000 m' out
 "$PROGRAM" locate long.csv 5750023 --from P200000 > out
 grep -qx 'estimated position: 0.000000, 49.999800' out
 
+# Each position but the last has a reading of one fault, 20 m short of P200000.
+awk 'BEGIN {
+  for (i = 0; i < 200000; i++) printf "reading,P%d,P200000,%d,%d,0%%\n", i, 22999980 - 115 * i, 5 + i
+}' > readings.csv
+"$PROGRAM" search long.csv readings.csv > out
+grep -qx 'fault 1 of 1: 22999975 m to 22999985 m of cable from P0, 15 m to 25 m from P200000' out
+
+# The vaguest reading allows the whole cable.
+echo reading,P200000,P0,1000000000,1000000000,10% > vague.csv
+"$PROGRAM" search long.csv vague.csv > out
+[ "$(grep -c '^position: ' out)" = 200001 ]
+[ "$(grep -cx 'cable: 115 m (LW)' out)" = 200000 ]
+
 # This takes out P100000, and 100 m of cable around it.
 cat > repair.csv <<END
 cut,P200000,11499950,11500050
@@ -53,6 +66,13 @@ code=0
 "$PROGRAM" splice relaid.csv repair.csv > out 2> err || code=$?
 [ "$code" = 1 ]
 grep -q 'RJ1 was removed' err
+
+# Every reading but the one from P0 is now from a removed position.
+code=0
+"$PROGRAM" search relaid.csv readings.csv > out 2> err || code=$?
+[ "$code" = 1 ]
+[ ! -s out ]
+[ "$(grep -c 'was removed from the list' err)" = 199999 ]
 
 # A link to the old list doesn't get it overwritten.
 cp long.csv original.csv
