@@ -39,9 +39,45 @@ pub fn Reading.cable_ahead(self, length: Int) -> Int {
   }
 }
 
+// The point is between the test set and its shore, and less than a meter of cable outside the
+// error.
+pub spec fn allows(reading: Reading, length: Int, point: Int) -> Bool {
+  beyond = if reading.toward is :last { point - reading.origin } else { reading.origin - point }
+  0 <= point <= length
+    and beyond >= 0
+    and (beyond + 1) * (10_000 + reading.excess.units) > (reading.meters - reading.error) * 10_000
+    and (beyond - 1) * (10_000 + reading.excess.units) < (reading.meters + reading.error) * 10_000
+}
+
+// A real fault needn't be at a whole meter. This one is `count` ÷ `per_meter` meters of cable from
+// the first shore.
+pub data Point { count: Int, per_meter: Int } where count >= 0 and per_meter > 0
+
+// The fault is ahead of the test set, and the fiber to it is within the reading's error.
+pub spec fn is_within_error(reading: Reading, length: Int, fault: Point) -> Bool {
+  (origin, scale) = (reading.origin * fault.per_meter, 10_000 * fault.per_meter)
+  beyond = if reading.toward is :last { fault.count - origin } else { origin - fault.count }
+  fiber = beyond * (10_000 + reading.excess.units)
+  fault.count <= length * fault.per_meter
+    and beyond >= 0
+    and (reading.meters - reading.error) * scale
+      <= fiber
+      <= (reading.meters + reading.error) * scale
+}
+
+// Rounding never loses a fault: a good reading allows the whole meter on each side of it.
+pub proof fn allows_its_fault(reading: Reading, length: Int, fault: Point) {
+  require is_within_error(reading, length, fault)
+  claim allows(reading, length, fault.count / fault.per_meter)
+  claim allows(reading, length, fault.count.ceil_div(fault.per_meter))
+}
+
 // Returns none if all that the reading allows is past the shore.
 pub fn Reading.stretch(self, length: Int) -> Stretch? {
   require 0 <= @origin <= length
+  claim every point: Int {
+    (result is some(stretch) and stretch.holds(point)) == allows(self, length, point)
+  }
 
   (near, far) = (@nearest(), min(@farthest(), @cable_ahead(length)))
   if near > far { return none }
