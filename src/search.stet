@@ -11,8 +11,72 @@ pub type Conflict =
   // The stretches from the two directions have passed each other, by this many meters.
   | passed(meters: Int)
 
+// There's a sighting toward this shore, and the stretch is just what all such sightings share.
+spec fn is_common(sightings: [Sighting], toward: Shore, stretch: Stretch) -> Bool {
+  (any seen in sightings {
+    seen.toward == toward and seen.stretch.start == stretch.start
+  })
+    and (any seen in sightings { seen.toward == toward and seen.stretch.end == stretch.end })
+    and every seen in sightings {
+      if seen.toward == toward {
+        seen.stretch.start <= stretch.start and stretch.end <= seen.stretch.end
+      }
+    }
+}
+
+pub spec fn all_hold(sightings: [Sighting], point: Int) -> Bool {
+  every seen in sightings { seen.stretch.start <= point <= seen.stretch.end }
+}
+
+spec fn disagree(sightings: [Sighting], earlier: Sighting, later: Sighting) -> Bool {
+  sightings.has(earlier)
+    and sightings.has(later)
+    and earlier.toward == later.toward
+    and earlier.stretch.end < later.stretch.start
+}
+
 // Returns a stretch for each fault, in list order.
 pub fn faults(sightings: [Sighting]) -> List<Stretch> {
+  // If any point suits every reading, there's one stretch, and it holds that point. A lone stretch
+  // holds no other.
+  claim every point: Int {
+    (sightings.size > 0 and all_hold(sightings, point))
+      == (succeeds and result.size == 1 and result[0].holds(point))
+  }
+
+  // There are two just when the directions fall short of each other.
+  claim if succeeds {
+    result.size <= 2 and result.is_empty() == sightings.is_empty()
+  }
+
+  claim if succeeds and result.size == 2 {
+    is_common(sightings, :last, result[0])
+      and is_common(sightings, :first, result[1])
+      and result[0].end < result[1].start
+  }
+
+  claim every outward: Stretch {
+    every back: Stretch {
+      if is_common(sightings, :last, outward) and is_common(sightings, :first, back) {
+        if outward.end < back.start {
+          succeeds and result == [outward, back]
+        } else if outward.start > back.end {
+          fails :passed(meters) and meters == outward.start - back.end
+        } else {
+          succeeds and result.size == 1
+        }
+      }
+    }
+  }
+
+  // Readings are said to disagree if and only if two do, and the two that are named do.
+  claim if fails :disagree(earlier, later) { disagree(sightings, earlier, later) }
+  claim every earlier in sightings {
+    every later in sightings {
+      if disagree(sightings, earlier, later) { fails :disagree(_, _) }
+    }
+  }
+
   match (common_stretch(sightings, :last), common_stretch(sightings, :first)) {
     (some(outward), some(back)) => reconcile(outward, back)
     (some(only), none) | (none, some(only)) => [only]
@@ -20,8 +84,39 @@ pub fn faults(sightings: [Sighting]) -> List<Stretch> {
   }
 }
 
+// Each of the sightings is among the others, on any line.
+spec fn are_among(sightings: [Sighting], others: [Sighting]) -> Bool {
+  every seen in sightings {
+    any other in others {
+      other.toward == seen.toward and other.stretch == seen.stretch
+    }
+  }
+}
+
+// Moving a reading to another line, or repeating it, changes neither the stretches nor whether
+// there are any.
+pub fn ignores_order(sightings: [Sighting], others: [Sighting]) -> Bool {
+  claim if are_among(sightings, others) and are_among(others, sightings) { result }
+
+  (faults(sightings) catch _ { [] }) == (faults(others) catch _ { [] })
+}
+
 // Returns the stretch that all the sightings toward this shore allow, or none if there are none.
 fn common_stretch(sightings: [Sighting], toward: Shore) -> Stretch? {
+  claim if succeeds {
+    if result is some(stretch) {
+      is_common(sightings, toward, stretch)
+    } else {
+      every seen in sightings { seen.toward != toward }
+    }
+  }
+
+  claim if fails {
+    fails :disagree(earlier, later)
+      and earlier.toward == toward
+      and disagree(sightings, earlier, later)
+  }
+
   facing = sightings.filter(sighting => sighting.toward == toward)
   ends_first = try facing.min_by(sighting => sighting.stretch.end)
   starts_last = try facing.max_by(sighting => sighting.stretch.start)
