@@ -1,6 +1,6 @@
 // Combines what test readings allow into stretches for the ship to search, and says what's in them.
 import ./reading { Stretch }
-import ./route { Route, Shore }
+import ./route { Route, Shore, cable_in }
 
 // What the reading on a line of a file saw: a fault somewhere in this stretch.
 pub data Sighting { line: Int, toward: Shore, stretch: Stretch }
@@ -135,10 +135,49 @@ fn reconcile(outward: Stretch, back: Stretch) -> List<Stretch> {
 // Something that's in a stretch: a position, or so many meters of a segment, by its index.
 pub type Piece = position(Size) | cable(segment: Size, meters: Int)
 
+spec fn cable_of(pieces: [Piece]) -> Int {
+  pieces.sum(piece => if piece is :cable(_, meters) { meters } else { 0 })
+}
+
+// Where the piece comes among a list's alternating records.
+spec fn record_of(piece: Piece) -> Int {
+  match piece {
+    :position(index) => 2 * index
+    :cable(index, _) => 2 * index + 1
+  }
+}
+
+spec fn is_in(list: Route, stretch: Stretch, piece: Piece) -> Bool {
+  match piece {
+    :position(index) => index < list.positions.size
+      and stretch.start <= cable_in(list.segments[..index]) <= stretch.end
+    :cable(index, meters) => index < list.segments.size
+      and meters > 0
+      and meters
+        == min(cable_in(list.segments[..index + 1]), stretch.end)
+          - max(cable_in(list.segments[..index]), stretch.start)
+  }
+}
+
 // Returns each position in the stretch, and each segment with a meter or more in it, in list order.
 pub fn pieces(list: Route, stretch: Stretch) -> List<Piece> {
+  claim if stretch.end <= cable_in(list.segments) {
+    cable_of(result) == stretch.end - stretch.start
+  }
+
+  claim every piece: Piece { result.has(piece) == is_in(list, stretch, piece) }
+  claim every i in 1..result.size { record_of(result[i - 1]) < record_of(result[i]) }
+
   var found = List<Piece>(), passed = 0
   for index, segment in list.segments {
+    invariant passed == cable_in(list.segments[..index])
+    invariant cable_of(found) == max(min(passed, stretch.end) - stretch.start, 0)
+    invariant every piece: Piece {
+      found.has(piece) == (record_of(piece) < 2 * index and is_in(list, stretch, piece))
+    }
+
+    invariant every i in 1..found.size { record_of(found[i - 1]) < record_of(found[i]) }
+
     if stretch.holds(passed) { found.push(:position(index)) }
     meters = min(passed + segment.cable, stretch.end) - max(passed, stretch.start)
     if meters > 0 { found.push(:cable(index, meters)) }
