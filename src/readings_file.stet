@@ -1,21 +1,71 @@
 // Reads a file of test readings, and finds the stretch of cable that each one allows.
 import unicode
 import ./reading { Excess, Meters, Percent, Reading }
-import ./records { Invalid, Problem, Record }
+import ./records { Invalid, Problem, Record, cell_at, is_blank_from, kind_of, meters_in }
 import ./report
-import ./route { Route }
+import ./route { Route, cable_in }
 import ./search { Sighting }
 
 const reading_form = "reading,FROM,TOWARD,METERS,ERROR,EXCESS"
+
+// The record says just what the reading does.
+spec fn states(cells: [Text], list: Route, stated: Reading) -> Bool {
+  kind_of(cells) == "reading"
+    and is_origin(list, unicode.name_key(cell_at(cells, 1)), stated.origin)
+    and list.shore_named(cell_at(cells, 1)) != stated.toward
+    and list.shore_named(cell_at(cells, 2)) == stated.toward
+    and meters_in(cells, 3) == Int(stated.meters)
+    and meters_in(cells, 4) == Int(stated.error)
+    and excess_in(cell_at(cells, 5)) == stated.excess
+    and is_blank_from(cells, 6)
+}
+
+// The position with this key is that much cable from the first shore.
+spec fn is_origin(list: Route, key: Text, origin: Int) -> Bool {
+  any index, position in list.positions {
+    position.key() == key and origin == cable_in(list.segments[..index])
+  }
+}
+
+// The record is a reading that allows some of the cable, and the sighting is just that part.
+spec fn describes(row: Record, list: Route, seen: Sighting) -> Bool {
+  seen.line == row.line and any stated: Reading {
+    states(row.cells, list, stated) and is_seen_by(stated, cable_in(list.segments), seen)
+  }
+}
+
+spec fn is_seen_by(stated: Reading, length: Int, seen: Sighting) -> Bool {
+  seen.toward == stated.toward and every point: Int {
+    (seen.stretch.start <= point <= seen.stretch.end) == reading.allows(stated, length, point)
+  }
+}
 
 // What's looked up for each record, so that none of them has to go over the whole list. Names are
 // held by their keys, and an origin is a position's length of cable from the first shore.
 data Lookup { length: Int, origins: Map<Text, Int>, removed: Set<Text> }
 
+spec fn is_lookup_of(lookup: Lookup, list: Route) -> Bool {
+  lookup.length == cable_in(list.segments)
+    and (every index, position in list.positions {
+      lookup.origins.get(position.key()) == cable_in(list.segments[..index])
+    })
+    and (every key, origin in lookup.origins { is_origin(list, key, origin) })
+    and every position in list.positions { not lookup.removed.has(position.key()) }
+}
+
 fn Lookup.of(list: Route) -> Lookup {
+  claim is_lookup_of(result, list)
+
   var origins = Map<Text, Int>(), length = 0
   origins[list.positions[0].key()] = 0
   for index, segment in list.segments {
+    invariant length == cable_in(list.segments[..index])
+    invariant every i in 0..=index {
+      origins.get(list.positions[i].key()) == cable_in(list.segments[..i])
+    }
+
+    invariant every key, origin in origins { is_origin(list, key, origin) }
+
     length += segment.cable
     origins[list.positions[index + 1].key()] = length
   }
@@ -26,14 +76,32 @@ fn Lookup.of(list: Route) -> Lookup {
 // `list` is the cable that was tested.
 pub fn read(bytes: [u8], list: Route) -> List<Sighting> { from_records(records.read(bytes), list) }
 
+// The record is a reading that allows some of the cable.
+spec fn is_sound(row: Record, list: Route) -> Bool {
+  any stated: Reading {
+    states(row.cells, list, stated)
+      and any point: Int { reading.allows(stated, cable_in(list.segments), point) }
+  }
+}
+
 fn from_records(rows: [Record], list: Route) -> List<Sighting> {
+  claim succeeds == (rows.size > 0 and every row in rows { is_sound(row, list) })
+  claim if succeeds {
+    result.size == rows.size and every i, row in rows { describes(row, list, result[i]) }
+  }
+
   if rows.is_empty() {
     fail records.invalid(none, "expected at least one {reading_form}")
   }
 
   lookup = Lookup.of(list)
   var problems = List<Problem>(), sightings = List<Sighting>()
-  for row in rows {
+  for index, row in rows {
+    invariant problems.is_empty() == every i in 0..index { is_sound(rows[i], list) }
+    invariant if problems.is_empty() {
+      sightings.size == index and every i in 0..index { describes(rows[i], list, sightings[i]) }
+    }
+
     sightings.push(read_sighting(row, list, lookup)) catch problem { problems.push(problem) }
   }
 
@@ -42,6 +110,10 @@ fn from_records(rows: [Record], list: Route) -> List<Sighting> {
 }
 
 fn read_sighting(row: Record, list: Route, lookup: Lookup) -> Sighting {
+  proved require is_lookup_of(lookup, list)
+  claim succeeds == is_sound(row, list)
+  claim if succeeds { describes(row, list, result) }
+
   stated = read_reading(row, list, lookup)
   stretch = stated.stretch(lookup.length) else {
     (shore, ahead) = (list.shore(stated.toward).name, stated.cable_ahead(lookup.length))
@@ -50,15 +122,21 @@ fn read_sighting(row: Record, list: Route, lookup: Lookup) -> Sighting {
     )
   }
 
+  prove reading.allows(stated, lookup.length, stretch.start)
   Sighting { line: row.line, toward: stated.toward, stretch }
 }
 
 fn read_reading(row: Record, list: Route, lookup: Lookup) -> Reading {
+  proved require is_lookup_of(lookup, list)
+  claim every stated: Reading {
+    states(row.cells, list, stated) == (succeeds and result == stated)
+  }
+
   if row.kind() != "reading" {
     fail row.problem("expected \"reading\", not \"{row.cell(0)}\"")
   }
 
-  if not records.is_blank_from(row.cells, 6) {
+  if not is_blank_from(row.cells, 6) {
     fail row.problem("expected only {reading_form}, with no commas in the numbers")
   }
 
