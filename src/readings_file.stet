@@ -1,4 +1,6 @@
 // Reads a file of test readings, and finds the stretch of cable that each one allows.
+part proofs/readings_file
+
 import unicode
 import ./reading { Excess, Meters, Percent, Reading }
 import ./records { Invalid, Problem, Record, cell_at, is_blank_from, kind_of, meters_in }
