@@ -95,6 +95,9 @@ fn locate(source: cli.File, shore_name: Str, distance: Int) {
 }
 
 fn find_faults(list_source: cli.File, readings_source: cli.File) {
+  // Both files are protected.
+  claim before print_report(_, inputs) { inputs == [list_source, readings_source] }
+
   list = read_list(list_source)
   sightings = readings_file.read(read_bytes(readings_source), list) catch records.Invalid(e) {
     fail Failure.invalid(readings_source.text(), e.problems)
