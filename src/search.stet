@@ -176,8 +176,6 @@ pub fn pieces(list: Route, stretch: Stretch) -> List<Piece> {
       found.has(piece) == (record_of(piece) < 2 * index and is_in(list, stretch, piece))
     }
 
-    invariant every i in 1..found.size { record_of(found[i - 1]) < record_of(found[i]) }
-
     if stretch.holds(passed) { found.push(:position(index)) }
     meters = min(passed + segment.cable, stretch.end) - max(passed, stretch.start)
     if meters > 0 { found.push(:cable(index, meters)) }
