@@ -6,10 +6,12 @@ Build it with `stet build`, which writes tmp/main, and then try it:
 
     tmp/main check examples/cable.csv
     tmp/main locate examples/cable.csv 32280 --from "St Thomas"
+    tmp/main search examples/cable.csv examples/readings.csv
     tmp/main splice examples/cable.csv examples/repair.csv -o tmp/revised.csv
 
 - `check` prints the list's totals, or its mistakes with their line numbers. The other commands check the list too.
 - `locate` estimates where a fault is, from the length of cable between it and either shore.
+- `search` turns test readings, with their errors, into a stretch of cable to search.
 - `splice` saves the revised list, or prints it if there's no `-o`. It says what changed on standard error:
 
       cable length: 71110 m - 1000 m removed + 4600 m inserted = 74710 m
@@ -17,7 +19,7 @@ Build it with `stet build`, which writes tmp/main, and then try it:
       positions removed: none
       positions inserted: RJ1, RB1, RJ2
 
-It exits with 1 if a list, a repair, a shore or a distance is refused, with 2 for a wrong command line or a file that can't be read, and with 3 if the revised list couldn't be written, or the output would go into one of the inputs.
+It exits with 1 if a list, a repair, the readings, a shore or a distance is refused, with 2 for a wrong command line or a file that can't be read, and with 3 if the revised list couldn't be written, or the output would go into one of the inputs.
 
 ## A list
 
@@ -49,8 +51,38 @@ A repair is a `cut,SHORE,START,END` record, and then a short list of the joints 
 
 START and END are meters of the old cable from SHORE, and the positions are listed going away from that shore. Their names have to be new: neither in the list, nor removed from it. The first and last are the joints with the old cable, where the ship laid them down. A repair is refused if the old cable that's left can't reach them.
 
+## Readings
+
+A file of readings has one or more `reading,FROM,TOWARD,METERS,ERROR,EXCESS` records, in any order.
+
+    reading,St Thomas,St Croix,32506,150,0.7%
+    reading,St Croix,St Thomas,39102,100,0.7%
+
+- FROM is the position that the test was made from, and TOWARD is a shore other than FROM.
+- METERS is what the test set read, give or take ERROR. Both are whole meters, up to 1,000,000,000, with no commas.
+- EXCESS is how much longer the fiber is than the cable, from `0%` to `10%`, with two decimals at most. The `%` is required, and any further cells have to be blank.
+
+A reading allows the cable from (METERS − ERROR) ÷ (1 + EXCESS), rounded down, to (METERS + ERROR) ÷ (1 + EXCESS), rounded up, beyond FROM. That's trimmed to what lies between FROM and TOWARD, and it's a mistake if nothing is left. Every mistaken record is reported, with its line.
+
+Readings toward the same shore see the same fault, so `search` keeps the stretch that they all allow, or gives the lines of two that disagree. With readings toward both shores:
+- If the two stretches share even one point, there's one fault, in the shared part.
+- If they fall short of each other, there are two faults, one in each.
+- If they've passed each other, they're refused, since the list may be missing a repair.
+
+For each fault, in list order, it prints this:
+
+    fault 1 of 1: 32180 m to 32380 m of cable from St Thomas, 38730 m to 38930 m from St Croix
+    route distance: 31514 m to 31706 m from St Thomas
+    middle: 18.065001, -64.934990
+    start: 18.065863, -64.935103
+    cable: 200 m (lightweight)
+    end: 18.064139, -64.934878
+
+The middle is halfway by cable, rounded toward the first shore. The places and route distances are those that `locate` gives from the first shore. Between `start` and `end` there's a `position` line for each position in the stretch, ends included, and a `cable` line for each segment's part of it, if that's a meter or more. Their notes are in parentheses, to tell the ship which spare to load.
+
 ## What can still get through
 
+- Two faults that are closer together than the readings' errors can show as one.
 - A file with no `length` can be cut short unnoticed, or have a cable length that's typed too long. Even with one, it can pass if it has lost no cable, as when it stops part way through its last line.
 - A comma after a filled ROUTE can pass, as in `segment,0,2,300`, which is 2 m of cable. So can one after three digits, as in `segment,,120,500`. A `length` catches both.
 - Positions that were removed before lists had `removed` records aren't remembered. So a repair that had been cut out whole by then can go in again.
@@ -78,14 +110,23 @@ Proved, for every fault distance:
 - The estimate is the same from both shores, and a shore's name chooses that shore.
 - After a repair, a fault inside a new segment is placed between that segment's own positions, by its cable length. One inside a segment that ends short of the cut is placed where it was, at the same distance from its own shore.
 
+Proved, for every list and all readings:
+- The records are accepted if and only if there's at least one, and each is a reading that allows some of the cable. What it allows is exactly what the rule above gives.
+- If there's one fault and every reading is within its error, there's one stretch, and it holds the fault, even one that's between two whole meters. It holds no point that a reading rules out.
+- There's one stretch if and only if some point suits every reading, and it's just those points. There are two if and only if the two directions fall short of each other, and each is just what its own readings all allow. Directions that have passed each other are refused, with the meters between them.
+- Readings are said to disagree if and only if two toward one shore have no point in common, and the two that are named are such a pair.
+- The order of the readings changes neither the stretches nor whether they're refused.
+- The positions and cable that are found in a stretch are just those that lie in it, in list order, and the cable adds up to exactly its length. Printing them, with their notes and the stretch's start, middle and end, is only tested.
+
 The proofs are about runs that finish, so they don't rule out a panic or running out of memory. They take these jobs as given, which are only tested:
 - Distances on the earth, and the coordinates of a point part way along a segment.
-- What a cell means as a name, as degrees or as a kind of record, which notes hide a record, which lengths look as if they have a comma, and which names count as the same.
+- What a cell means as a name, as degrees, as an excess or as a kind of record, which notes hide a record, which lengths look as if they have a comma, and which names count as the same.
 
 Also only tested:
 - Reading a file that has a byte-order mark or rows of blank cells, and that a well-formed repair file is read.
 - That a cut segment's route distance is exactly the charted one. It's proved to be within the tolerance.
+- That every mistaken reading is reported, and not just the first.
 - That the commands pass on the right files, numbers and text, the printed reports and their route distances, the messages, and the exit codes.
 - That a link or a redirection to an input counts as that input, and that a crash can't leave the revised list half saved.
 
-src/service_life.tests compares the tool with a plain model on cables that bend, through up to six repairs that are laid off the line and cut into each other.
+src/service_life.tests compares the tool with a plain model on cables that bend, through up to six repairs that are laid off the line and cut into each other. src/search_model.tests compares what `search` prints with a model that asks each reading about every meter of the cable.
