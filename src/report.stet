@@ -1,5 +1,4 @@
 // The text that the commands print for people.
-import arrays
 import unicode
 import ./earth
 import ./fault { Estimate }
@@ -56,11 +55,8 @@ pub fn faults(list: Route, stretches: [Stretch]) -> Text {
 
 fn describe_stretch(list: Route, stretch: Stretch) -> Text {
   (first, last, length) = (list.shore(:first), list.shore(:last), list.cable_length())
-  [start, middle, end] = arrays.map(
-    [stretch.start, (stretch.start + stretch.end) / 2, stretch.end],
-    distance => fault.locate(list, :first, distance) else panic("the stretch is on the cable"),
-  )
-
+  (start, end) = (located(list, stretch.start), located(list, stretch.end))
+  middle = located(list, (stretch.start + stretch.end) / 2)
   var text = """
     {extent(stretch)} of cable from {first.name}, {length - stretch.end} m to {length - stretch.start} m from {last.name}
     route distance: {fault.route_distance_to(list, :first, start.spot)} m to {fault.route_distance_to(list, :first, end.spot)} m from {first.name}
@@ -70,6 +66,10 @@ fn describe_stretch(list: Route, stretch: Stretch) -> Text {
   for piece in search.pieces(list, stretch) { text.add("\n{describe_piece(list, piece)}") }
   text.add("\nend: {end.place}")
   text
+}
+
+fn located(list: Route, distance: Int) -> Estimate {
+  fault.locate(list, :first, distance) else panic("the stretch is on the cable")
 }
 
 fn describe_piece(list: Route, piece: Piece) -> Text {
