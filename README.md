@@ -69,6 +69,8 @@ Readings toward the same shore see the same fault, so `search` keeps the stretch
 - If they fall short of each other, there are two faults, one in each.
 - If they've passed each other, they're refused, since the list may be missing a repair.
 
+Readings that point away from each other, as from a ship at a joint between two faults, count as having passed each other. So they're refused too. Search each from a file of its own.
+
 For each fault, in list order, it prints this:
 
     fault 1 of 1: 32180 m to 32380 m of cable from St Thomas, 38730 m to 38930 m from St Croix
