@@ -1,7 +1,7 @@
 # Notes
 
 ## Open questions
-- Should readings that point away from each other show two faults? A ship at a joint between two faults would get one toward each shore. Their stretches lie as if they had passed each other, so `search` refuses them, and asks about a missing repair. Each can be searched from a file of its own.
+- Should a position's old name be free again after `rename`? Only its names stop a repair from going in twice (rule 6), and a list doesn't say which positions came from a repair. So the old name of any position but a shore is kept as a `removed` record. The cost is that a later repair can't use RJ1 again, no position can be renamed to it, even to undo the rename, and `splice` and `search` call it removed. Freeing it would take another kind of record.
 
 ## Rules that must always hold
 1. The new cable length is the old length, minus what was removed, plus what was inserted, in whole meters.
@@ -9,7 +9,7 @@
 3. A fault is located by cable length, including slack, and never by route distance.
 4. A fault is in the same place whichever shore it was measured from.
 5. No list is accepted or written unless its positions and segments alternate, its names are unique, removed ones included, and each segment has enough cable for its route and a route distance that agrees with the chart.
-6. A repair is never applied twice, however many later repairs have cut into it.
+6. A repair is never applied twice, however many later repairs have cut into it, and however its positions have been renamed.
 7. The old list is never overwritten or added to, and the revised one is never left half written.
 8. A repair's first joint is START meters of cable from the cut's shore, its segments go in whole and in order, and the positions in the cut are gone.
 9. A repair is refused only if its file has a mistake, its cut is off the cable, it reuses a name, even a removed one, or the old cable can't reach a joint.
@@ -18,6 +18,8 @@
 12. If there's one fault and every reading is within its error, one stretch is printed, and it holds the fault. It never holds a point that a reading rules out.
 13. The order of the readings never changes what's printed on standard output.
 14. A stretch's `cable` lines add up to exactly its length.
+15. Renaming moves nothing. The totals are the same, and every fault is located where it was.
+16. After a rename, every command knows the position by its new name.
 
 ## Other rules
 - The files are CSV.
@@ -35,10 +37,12 @@
 - A quoted note may have several lines. It's refused if a later one reads as a record, with `position` or `segment` in its first cell and a number in its third, since that's what two ditto marks make.
 - A segment is at most 1,000,000,000 m long.
 - A list's mistakes are reported in stages: the order of its records, then their cells, then each segment's lengths, and last the stated `length`. A stage runs only if those before it found nothing.
-- The revised list keeps each position's cells as they were written. It has LF line endings, no blank lines, and every route distance filled in.
+- The revised list keeps each position's cells as they were written, but for the name that `rename` changes. It has LF line endings, no blank lines, and every route distance filled in.
 - `-o` replaces an existing file, unless that's the list or the repair. No command prints into one of its inputs either, as after `>> LIST`. But `> LIST` empties the list before the tool starts.
 - A mistaken reading is reported once, for the first thing that's wrong with it. A file with no readings is refused.
 - The message says that a name was removed whether it's a reading's FROM or its TOWARD.
 - EXCESS is digits and at most one point, straight before the `%`. So `.7%` is read, but `+1%`, `1 %` and `0.700%` aren't.
 - The two readings that are said to disagree are the one whose stretch ends first, in list order, and the one whose stretch starts last. If readings disagree toward both shores, only those toward the last shore are reported.
 - `search` trims a note of spaces of any kind. Each control character that's left becomes one space, so CR LF becomes two. Marks that change the direction of text count as control characters, as they do in names.
+- `rename` trims NEW of spaces of any kind, such as no-break ones, tabs and line endings, before it looks for control characters.
+- If OLD and NEW are both wrong, `rename` reports OLD.
