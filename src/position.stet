@@ -1,5 +1,5 @@
-// A position on the seabed. It can only be made by reading its record, so what the tool works with
-// and what it writes can't come apart.
+// A position on the seabed. It can only be made by reading its record or by renaming another, so
+// what the tool works with and what it writes can't come apart.
 import unicode
 import ./earth { Degrees, Latitude, Longitude, Place }
 import ./records { Record, cell_at, hides_record, kind_of }
@@ -7,7 +7,8 @@ import ./records { Record, cell_at, hides_record, kind_of }
 pub type Position {
   pub readonly name: Text,
   pub readonly place: Place,
-  // The record as it was read. It's written back as it is, so that no coordinate is ever rounded.
+  // The record as it was read, but for any new name. It's written back as it is, so that no
+  // coordinate is ever rounded.
   pub readonly cells: List<Text>,
 }
   // The cells that are written say this name and this place.
@@ -15,7 +16,7 @@ pub type Position {
   claim latitude_in(@cells) == @place.latitude and longitude_in(@cells) == @place.longitude
   claim not hides_record(@cells)
 
-// What a list remembers of a position that's been removed: a name with no spaces around it.
+// A name with no spaces around it, as it's given to a position or remembered once that's removed.
 pub type Name = Text where bare_name_in(it.trim()) == it
 
 // Two names are the same if they have the same key. `name_key` ignores the spaces too, but proofs
@@ -29,6 +30,12 @@ pub fn Position.bare_name(self) -> Name {
 }
 
 pub fn Position.notes(self) -> [Text] { @cells[4..] }
+
+pub fn Position.with_name(self, name: Name) -> Position {
+  var cells = @cells
+  cells[1] = name
+  Position { name, place: @place, cells }
+}
 
 pub fn Position.read(row: Record) -> Position {
   proved require kind_of(row.cells) == "position"
