@@ -6,6 +6,7 @@ import ./fault
 import ./list_file
 import ./readings_file
 import ./records
+import ./rename
 import ./repair_file
 import ./report
 import ./route { Route }
@@ -21,9 +22,11 @@ type Command =
   // turn test readings into a stretch of cable to search
   | search(list: cli.File, readings: cli.File)
   // apply a repair, and write the revised list
-  | splice(list: cli.File, repair: cli.File, Splice)
+  | splice(list: cli.File, repair: cli.File, Output)
+  // give a position a new name, and write the revised list
+  | rename(list: cli.File, old: Text, new: Text, Output)
 
-data Splice {
+data Output {
   out: cli.File?,  // where to save the revised list, which is otherwise printed
 }
 
@@ -32,7 +35,7 @@ data Locate {
 }
 
 Command is cli.Cli
-Splice is cli.Cli { out as "-o --out FILE" }
+Output is cli.Cli { out as "-o --out FILE" }
 Locate is cli.Cli { from as "--from SHORE" }
 
 type Failure =
@@ -41,9 +44,9 @@ type Failure =
   | unreadable(Text)
   | unwritten(Text)
 
-// Only `write_list` changes a file, and only `apply_repair` calls it.
+// Only `write_list` changes a file, and only `apply_repair` and `rename_position` call it.
 claim never uses files except [files.read, write_list]
-claim never uses write_list except [apply_repair]
+claim never uses write_list except [apply_repair, rename_position]
 
 fn read_bytes(file: cli.File) -> List<u8> {
   io.reader(file.path()).read_all() catch e { fail Failure.unreadable(e.unquoted()) }
@@ -145,6 +148,26 @@ fn apply_repair(list_source: cli.File, repair_source: cli.File, out: Path?) {
   io.print_error(report.changes(list, repair, spliced))
 }
 
+fn rename_position(source: cli.File, old_name: Str, new_name: Str, out: Path?) {
+  // Nothing is written but the result of a rename that was accepted, and the list is protected.
+  claim before write_list(written, _, inputs) {
+    inputs == [source] and any rename.apply(_, from, to) returned renamed {
+      from == old_name and to == new_name and written == renamed.revised
+    }
+  }
+
+  list = read_list(source)
+  renamed = rename.apply(list, old_name, new_name) catch reason {
+    fail Failure.refused(report.rename_refusal(reason))
+  }
+
+  write_list(renamed.revised, out, [source]) catch io.Error(e) {
+    fail Failure.unwritten(e.unquoted())
+  }
+
+  io.print_error(report.name_change(list, renamed))
+}
+
 fn run(command: Command) {
   // Nothing is printed but by the two functions that protect the inputs.
   claim never uses Stdout except [print_report, write_list]
@@ -154,6 +177,8 @@ fn run(command: Command) {
     :locate(list, meters, options) => locate(list, options.from, meters)
     :search(list, readings) => find_faults(list, readings)
     :splice(list, repair, options) => apply_repair(list, repair, options.out?.path())
+    :rename(list, old_name, new_name, options) =>
+      rename_position(list, old_name, new_name, options.out?.path())
   }
 }
 

@@ -293,6 +293,7 @@ test "the example list is refused if a length is mistyped" with scenarios {
       "locate typo.csv 5 --from 'St Croix'",
       "search typo.csv readings.csv",
       "splice typo.csv repair.csv",
+      "rename typo.csv J1 J2",
     ] {
       expect run_command(command) == refused(1, [
         "typo.csv:1: the length is 71110 m, but the segments have 311230 m of cable",
@@ -354,7 +355,7 @@ test "whatever fails, the revised list is saved whole or not at all" with scenar
 }
 
 test "a list can be read or saved while another run saves it" with scenarios {
-  other = each("check new.csv", "splice cable.csv repair.csv -o new.csv")
+  other = each("check new.csv", "splice cable.csv repair.csv -o new.csv", "rename new.csv J1 J2")
   with_tool(() => {
     write_file("new.csv", cable)
     check_concurrent("splice cable.csv repair.csv -o new.csv", other)
@@ -506,5 +507,125 @@ test "search exits with 2 if it has no readings file" with scenarios {
     expect run_command("search cable.csv nothing")
       == refused(2, ["nothing: no such file or folder"])
     expect run_command("search cable.csv").exit_code == 2
+  })
+}
+
+test "search and locate know a renamed position by its new name" with scenarios {
+  with_tool(() => {
+    write_file("list.csv", revised)
+    expect run_command("rename list.csv rj1 ' Joint 7 ' -o new.csv")
+      == CommandResult { stderr: "renamed: RJ1 to Joint 7\n" }
+    expect read_file("new.csv")
+      == revised.replace("RJ1", "Joint 7").replace("74710\n", "74710\nremoved,RJ1\n")
+    write_file("tests.csv", "reading,joint 7,St Croix,30,50,0%\n")
+    expect run_command("search new.csv tests.csv") == printed([
+      "fault 1 of 1: 31800 m to 31880 m of cable from St Thomas, 42830 m to 42910 m from St Croix",
+      "route distance: 31142 m to 31211 m from St Thomas",
+      "middle: 18.069162, -64.935178",
+      "start: 18.069200, -64.935500",
+      "position: Joint 7 at 18.069200, -64.935500 (initial joint)",
+      "cable: 80 m (spare lightweight)",
+      "end: 18.069124, -64.934857",
+    ])
+
+    shore = `Frederiksted, "West End"`
+    expect run_command("rename new.csv 'St Croix' '{shore}' -o newer.csv")
+      == CommandResult { stderr: "renamed: St Croix to {shore}\n" }
+    expect run_command("locate newer.csv 2850 --from '{shore.lower_ascii()}'") == printed([
+      "estimated position: 17.762501, -64.910998",
+      "between: AC3 (2850 m of cable away) and {shore} (2850 m)",
+      "cable length: 2850 m from {shore}, 71860 m from St Thomas",
+      "route distance: 2795 m from {shore}",
+    ])
+  })
+}
+
+test "check and splice know a renamed position by its new name" with scenarios {
+  with_tool(() => {
+    expect run_command("rename cable.csv 'St Thomas' Magens -o new.csv").exit_code == 0
+    expect run_command("check new.csv").stdout
+      == run_command("check cable.csv").stdout.replace("St Thomas", "Magens")
+    expect run_command("splice new.csv repair.csv").exit_code == 1
+    write_file("magens.csv", repair.utf8_lossy().replace("St Thomas", "magens"))
+    expect run_command("splice new.csv magens.csv")
+      == CommandResult { stdout: revised.replace("St Thomas", "Magens"), stderr: changes }
+  })
+}
+
+const short_list = """
+  removed,J4
+  position,West,0.0,0.00,beach manhole
+  segment,,1200,"armor, double"
+  position,ac1,0.0,0.0100,alter course
+  segment,1113,1150
+  position,East,0.0,0.02
+
+  """
+
+test "rename prints the list with its length first, and its route distances filled in"
+    with scenarios {
+  with_tool(() => {
+    write_file("list.csv", short_list)
+    list = printed([
+      "length,2350",
+      "removed,J4",
+      "position,West,0.0,0.00,beach manhole",
+      `segment,1113,1200,"armor, double"`,
+      "position,AC1,0.0,0.0100,alter course",
+      "segment,1113,1150",
+      "position,East,0.0,0.02",
+    ])
+    expect run_command("rename list.csv ac1 AC1")
+      == CommandResult { ..list, stderr: "renamed: ac1 to AC1\n" }
+  })
+}
+
+test "a refused rename saves and prints no list" with scenarios {
+  with_tool(() => {
+    write_file("list.csv", short_list)
+    for (names, message) in [
+      ("ac2 X", `the list has no position named "ac2"`),
+      ("j4 X", "a position named j4 was removed from the list, or renamed"),
+      ("ac1 ''", "a position needs a name, with no control characters"),
+      ("ac1 'a\u{1b}b'", "a position needs a name, with no control characters"),
+      ("ac1 EAST", "the list already has a position named East"),
+      (
+        "ac1 j4",
+        "a position named j4 was removed from the list, or renamed, so that name can't be used again",
+      ),
+    ] {
+      expect run_command("rename list.csv {names}") == refused(1, [message])
+      expect run_command("rename list.csv {names} -o out") == refused(1, [message])
+    }
+
+    expect read_file("out") is none
+  })
+}
+
+test "rename protects the list, and has the other commands' exit codes" with scenarios {
+  with_tool(() => {
+    write_file("list.csv", short_list)
+    expect run_command("rename list.csv ac1 AC1 -o list.csv")
+      == refused(3, ["--out is one of the inputs, which are never overwritten"])
+    expect read_file("list.csv") == short_list
+    expect run_command("rename list.csv ac1 AC1 -o nowhere/new.csv")
+      == refused(3, ["nowhere/new.csv: no such file or folder"])
+    expect run_command("rename nothing ac1 AC1") == refused(2, ["nothing: no such file or folder"])
+    expect run_command("rename list.csv ac1").exit_code == 2
+  })
+}
+
+test "a name that looks like an option can follow --" with scenarios {
+  with_tool(() => {
+    expect run_command("rename cable.csv -o new.csv -- 'St Croix' -o")
+      == CommandResult { stderr: "renamed: St Croix to -o\n" }
+    expect run_command("locate new.csv 5 --from=-o").exit_code == 0
+  })
+}
+
+test "whatever fails, a renamed list is saved whole or not at all" with scenarios {
+  with_tool(() => {
+    write_file("new.csv", cable)
+    check_all_or_nothing("rename cable.csv J1 J2 -o new.csv")
   })
 }

@@ -4,6 +4,7 @@ import ./earth
 import ./fault { Estimate }
 import ./position { Position }
 import ./reading { Stretch }
+import ./rename { Renamed }
 import ./route { Route, Shore }
 import ./search { Conflict, Piece }
 import ./splice { Refusal, Repair, Spliced }
@@ -142,4 +143,19 @@ pub fn changes(list: Route, repair: Repair, spliced: Spliced) -> Text {
 
 fn names(positions: [Position]) -> Text {
   if positions.is_empty() { "none" } else { positions.map(position => position.name).join(", ") }
+}
+
+pub fn rename_refusal(reason: rename.Refusal) -> Text {
+  match reason {
+    :no_position(name) => "the list has no position named \"{name}\""
+    :old_name_removed(name) => "a position named {name} was removed from the list, or renamed"
+    :not_a_name => position.needs_name
+    :new_name_in_use(name) => "the list already has a position named {name}"
+    :new_name_removed(name) => "a position named {name} was removed from the list, or renamed, so that name can't be used again"
+  }
+}
+
+pub fn name_change(list: Route, renamed: Renamed) -> Text {
+  index = renamed.index
+  "renamed: {list.positions[index].name} to {renamed.revised.positions[index].name}"
 }

@@ -34,6 +34,7 @@ for name in csv hard soft; do
     expect_refused "splice list.csv repair.csv $way list.$name"
     expect_refused "splice list.csv repair.csv $way repair.$name"
     expect_refused "splice /dev/stdin repair.csv < list.csv $way list.$name"
+    expect_refused "rename list.csv A C $way list.$name"
   done
 done
 

@@ -47,6 +47,15 @@ grep -qx 'cable length: 23000000 m - 100 m removed + 900 m inserted = 23000800 m
 } > expected.csv
 cmp expected.csv revised.csv
 
+# A rename changes one line, and adds one for the old name.
+"$PROGRAM" rename revised.csv rj1 'Joint 7' -o renamed.csv 2> err
+grep -qx 'renamed: RJ1 to Joint 7' err
+{
+  printf '%s\n' length,23000800 removed,P100000 removed,RJ1
+  tail -n +3 revised.csv | sed 's/^position,RJ1,/position,Joint 7,/'
+} > expected.csv
+cmp expected.csv renamed.csv
+
 # A list can go down a pipe.
 "$PROGRAM" splice long.csv repair.csv 2> err | "$PROGRAM" check /dev/stdin > out
 grep -qx 'cable length: 23000800 m' out
