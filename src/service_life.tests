@@ -1,9 +1,10 @@
 // Follows a cable that bends through a series of repairs, beside a plain model of it. The joints
-// are laid off the old line, and a later repair may cut into an earlier one. Each list is written
-// and read back before the next repair, as it is between two runs of the tool.
+// are laid off the old line, and a later repair may cut into an earlier one. Positions are renamed
+// in between. Each list is written and read back, as it is between two runs of the tool.
 import ./earth { Degrees, Latitude, Longitude, Place }
 import ./fault
 import ./list_file
+import ./rename
 import ./repair_file
 import ./route { Route, Shore }
 import ./samples { Few }
@@ -27,7 +28,14 @@ type CutEnd = anywhere(u16) | by_position(u8, Nudge)
 
 // A joint is laid at an offset from where its end of the cut was.
 data Joint { end: CutEnd, offset: Offset }
-data Job { shore: Shore, joints: (Joint, Joint), bight: Legs, slack: Few }
+
+// A new name is one that's never been used, or the capitals of a position's or a removed one.
+type NewName = unused | own | position(u8) | removed(u8)
+data Renaming { position: u8, to: NewName }
+type Renamings = List<Renaming> where it.size <= 3
+
+// The renamings come before the repair.
+data Job { renamings: Renamings, shore: Shore, joints: (Joint, Joint), bight: Legs, slack: Few }
 type Jobs = List<Job> where it.size <= 6
 
 // The model has a row for each position, with the length of cable to it from the start.
@@ -164,6 +172,50 @@ fn expect_faults_on(list: Route, model: Model) {
   }
 }
 
+fn has_name(names: [Text], name: Str) -> Bool {
+  names.any(other => other.lower_ascii() == name.lower_ascii())
+}
+
+// Renames a position in both the list and the model. Returns the list, as it was if that's refused.
+fn follow_renaming(
+  list: Route,
+  edit model: Model,
+  edit removed: List<Text>,
+  renaming: Renaming,
+  unused: Text,
+) -> Route {
+  names = model.marks.map(mark => mark.name)
+  index = Int(renaming.position) % names.size
+  name = match renaming.to {
+    :unused => unused
+    :own => names[index].upper_ascii()
+    :position(pick) => names[Int(pick) % names.size].upper_ascii()
+    :removed(_) if removed.is_empty() => unused
+    :removed(pick) => removed[Int(pick) % removed.size].upper_ascii()
+  }
+
+  if has_name(removed, name) {
+    expect rename.apply(list, names[index], name) fails :new_name_removed(_)
+    return list
+  }
+
+  if has_name(names[..index] + names[index + 1..], name) {
+    expect rename.apply(list, names[index], name) fails :new_name_in_use(_)
+    return list
+  }
+
+  model.marks[index].name = name
+  if has_name(names[1..names.size - 1], names[index]) and not has_name(names, name) {
+    removed.push(names[index])
+  }
+
+  written = list_file.write(rename.apply(list, names[index].lower_ascii(), name).revised)
+  expect written == model.csv(removed)
+  revised = list_file.read(written)
+  expect_faults_on(revised, model)
+  revised
+}
+
 // Returns how many of the repairs removed a position of an earlier one.
 fn follow(sea: Sea, legs: [Leg], jobs: [Job]) -> Int {
   var model = Model.starting_at("Beach", Place { latitude: sea.latitude, longitude: sea.longitude })
@@ -173,6 +225,10 @@ fn follow(sea: Sea, legs: [Leg], jobs: [Job]) -> Int {
   expect_faults_on(list, model)
 
   for number, job in jobs {
+    for count, renaming in job.renamings {
+      list = follow_renaming(list, edit model, edit removed, renaming, "Joint {number}.{count}")
+    }
+
     seen = model.seen_from(job.shore)
     joints = [job.joints.0, job.joints.1].sorted_by(joint => seen.meters_to(joint.end))
     (start, end) = (seen.meters_to(joints[0].end), seen.meters_to(joints[1].end))
@@ -206,7 +262,7 @@ fn follow(sea: Sea, legs: [Leg], jobs: [Job]) -> Int {
 
     applied.push(repair)
     for earlier in applied {
-      if earlier.laid.positions.any(joint => removed.has(joint.name)) {
+      if earlier.laid.positions.any(joint => has_name(removed, joint.name)) {
         expect splice.apply(list, earlier) fails :name_removed(_)
       } else if earlier.cut.end > model.end().meters {
         expect splice.apply(list, earlier) fails :past_the_shore
@@ -219,7 +275,7 @@ fn follow(sea: Sea, legs: [Leg], jobs: [Job]) -> Int {
   overlaps
 }
 
-test "a cable that bends matches the model after each repair" (
+test "a cable that bends matches the model after each repair and rename" (
   sea: Sea,
   first: Leg,
   rest: Legs,
@@ -236,6 +292,7 @@ test "repairs from both shores cut into each other" {
   })
 
   jobs = List.filled_by(6, number => Job {
+    renamings: [],
     shore: if number % 2 == 0 { :first } else { :last },
     joints: (
       Joint { end: :anywhere(u16(1 + number % 3)), offset: Offset { north: 1, east: -1 } },
