@@ -32,8 +32,15 @@ pub fn Position.bare_name(self) -> Name {
 pub fn Position.notes(self) -> [Text] { @cells[4..] }
 
 pub fn Position.with_name(self, name: Name) -> Position {
+  claim result.name == name and result.key() == unicode.name_key(name) and result.place == @place
+  claim result.cells == @cells[..1] + [Text(name)] + @cells[2..]
+
   var cells = @cells
   cells[1] = name
+  if hides_record(cells) {
+    panic("a name is one line, and the other cells are as they were")
+  }
+
   Position { name, place: @place, cells }
 }
 

@@ -1,7 +1,8 @@
 // Gives one of a list's positions a new name.
 import unicode
+import ./fault
 import ./position { Name, Position }
-import ./route { Route }
+import ./route { Route, Shore }
 
 // `index` is the position's, in both the old list and the revised one.
 pub data Renamed { revised: Route, index: Size }
@@ -13,7 +14,61 @@ pub type Refusal =
   | new_name_in_use(Text)
   | new_name_removed(Text)
 
+spec fn is_named(named: Position, name: Str) -> Bool { named.key() == unicode.name_key(name) }
+
+spec fn was_removed(list: Route, name: Str) -> Bool {
+  any removed in list.removed { unicode.name_key(removed) == unicode.name_key(name) }
+}
+
+// The position at `index` has the name, and is otherwise as it was, down to the cells that are
+// written. So are the other positions, and every segment. The old name joins the removed ones,
+// unless it's a shore's or it matches the new one.
+spec fn is_renamed(list: Route, revised: Route, index: Size, name: Str) -> Bool {
+  require index < list.positions.size
+
+  before = list.positions[index]
+  revised.segments == list.segments
+    and (every i, other in list.positions { i == index or revised.positions[i] == other })
+    and revised.positions[index].name == name
+    and is_named(revised.positions[index], name)
+    and revised.positions[index].place == before.place
+    and revised.positions[index].cells == before.cells[..1] + [Text(name)] + before.cells[2..]
+    and if index == 0 or index == list.segments.size or is_named(before, name) {
+      revised.removed == list.removed
+    } else {
+      revised.removed.size == list.removed.size + 1
+        and revised.removed[..list.removed.size] == list.removed
+        and revised.removed[list.removed.size] == unicode.trim(before.name)
+    }
+}
+
 pub fn apply(list: Route, old_name: Str, new_name: Str) -> Renamed {
+  // It's accepted if and only if a position has the old name, and the new one is a name that's
+  // neither removed nor another position's. A refusal gives the first of those that's false.
+  claim {
+    name = unicode.trim(new_name)
+    if was_removed(list, old_name) {
+      fails :old_name_removed(_)
+    } else if not (any named in list.positions { is_named(named, old_name) }) {
+      fails :no_position(_)
+    } else if Name.of(Text(name)) is none {
+      fails :not_a_name
+    } else if was_removed(list, name) {
+      fails :new_name_removed(_)
+    } else if any other in list.positions {
+      is_named(other, name) and not is_named(other, old_name)
+    } {
+      fails :new_name_in_use(_)
+    } else {
+      succeeds
+    }
+  }
+
+  claim if succeeds {
+    is_named(list.positions[result.index], old_name)
+      and is_renamed(list, result.revised, result.index, unicode.trim(new_name))
+  }
+
   if is_removed(list, old_name) { fail Refusal.old_name_removed(old_name) }
   index = index_of(list, old_name) else fail Refusal.no_position(old_name)
 
@@ -37,6 +92,10 @@ fn is_removed(list: Route, name: Str) -> Bool {
 }
 
 fn with_name(list: Route, index: Size, name: Name) -> Route {
+  proved require index < list.positions.size and not was_removed(list, name)
+  proved require every i, other in list.positions { i == index or not is_named(other, name) }
+  claim is_renamed(list, result, index, name)
+
   original = list.positions[index]
   var positions = list.positions, removed = list.removed
   positions[index] = original.with_name(name)
@@ -47,5 +106,29 @@ fn with_name(list: Route, index: Size, name: Name) -> Route {
     removed.push(original.bare_name())
   }
 
+  // These are why the revised list passes `check`.
+  prove route.has_unique_names(positions)
+  prove route.are_distinct(removed)
+  prove route.are_unused(removed, positions)
   Route(positions, list.segments, removed)
+}
+
+// Renaming moves nothing: the totals are the same, and every fault is located where it was.
+pub proof fn moves_nothing(list: Route, old_name: Str, new_name: Str, shore: Shore, distance: Int) {
+  claim if apply(list, old_name, new_name) returns renamed {
+    renamed.revised.cable_length() == list.cable_length()
+      and renamed.revised.route_distance() == list.route_distance()
+      and fault.locate(renamed.revised, shore, distance) == fault.locate(list, shore, distance)
+  }
+}
+
+// The new name, however it's typed, finds that position and no other, and isn't taken for a removed
+// one. If the position is a shore, it chooses that shore.
+pub proof fn is_known_by_new_name(list: Route, old_name: Str, new_name: Str, typed: Str) {
+  require unicode.name_key(typed) == unicode.name_key(unicode.trim(new_name))
+  claim if apply(list, old_name, new_name) returns Renamed { revised, index } {
+    (every i, named in revised.positions { is_named(named, typed) == (i == index) })
+      and not was_removed(revised, typed)
+      and revised.shore_named(typed) == list.shore_named(old_name)
+  }
 }
