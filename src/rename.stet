@@ -3,6 +3,7 @@ import unicode
 import ./fault
 import ./position { Name, Position }
 import ./route { Route, Shore }
+import ./splice { Repair }
 
 // `index` is the position's, in both the old list and the revised one.
 pub data Renamed { revised: Route, index: Size }
@@ -97,7 +98,7 @@ fn with_name(list: Route, index: Size, name: Name) -> Route {
   claim is_renamed(list, result, index, name)
 
   original = list.positions[index]
-  var positions = list.positions, removed = list.removed
+  var positions = copy list.positions, removed = copy list.removed
   positions[index] = original.with_name(name)
 
   // Only its names stop a repair from going in again, so one that's given up has to be remembered.
@@ -110,7 +111,7 @@ fn with_name(list: Route, index: Size, name: Name) -> Route {
   prove route.has_unique_names(positions)
   prove route.are_distinct(removed)
   prove route.are_unused(removed, positions)
-  Route(positions, list.segments, removed)
+  Route(positions, copy list.segments, removed)
 }
 
 // Renaming moves nothing: the totals are the same, and every fault is located where it was.
@@ -131,4 +132,31 @@ pub proof fn is_known_by_new_name(list: Route, old_name: Str, new_name: Str, typ
       and not was_removed(revised, typed)
       and revised.shore_named(typed) == list.shore_named(old_name)
   }
+}
+
+pub type Revision = repair(Repair) | rename(old_name: Text, new_name: Text)
+
+// The list has the joint's name, but not on a shore, which could give it up and forget it.
+spec fn remembers(list: Route, joint: Position) -> Bool {
+  splice.knows_name(list, joint)
+    and list.positions[0].key() != joint.key()
+    and list.positions[list.segments.size].key() != joint.key()
+}
+
+// A repair is never applied twice, whatever is renamed or repaired in between.
+pub fn keeps_repair_out(list: Route, repair: Repair, later: [Revision]) -> Bool {
+  claim succeeds and result
+
+  var revised = splice.apply(list, repair).revised catch _ { return true }
+  for revision in later {
+    invariant remembers(revised, repair.laid.positions[0])
+
+    revised = match revision {
+      :repair(other) => splice.apply(revised, other).revised catch _ { continue }
+      :rename(old_name, new_name) => apply(revised, old_name, new_name).revised catch _ { continue }
+    }
+  }
+
+  _ = splice.apply(revised, repair) catch _ { return true }
+  false
 }

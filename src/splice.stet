@@ -148,7 +148,7 @@ spec fn has_name(list: Route, named: Position) -> Bool {
 }
 
 // The name is that of one of the list's positions, or of one that's been removed from it.
-spec fn knows_name(list: Route, named: Position) -> Bool {
+pub spec fn knows_name(list: Route, named: Position) -> Bool {
   has_name(list, named) or any name in list.removed { unicode.name_key(name) == named.key() }
 }
 
