@@ -1,6 +1,6 @@
 # splicer
 
-Checks an undersea cable's route position list, locates faults on it, and applies repairs to it. It keeps *route distance*, over the chart, apart from *cable length*, which includes slack. All lengths are in whole meters.
+Checks an undersea cable's route position list, locates faults on it, applies repairs to it, and renames its positions. It keeps *route distance*, over the chart, apart from *cable length*, which includes slack. All lengths are in whole meters.
 
 Build it with `stet build`, which writes tmp/main, and then try it:
 
@@ -8,6 +8,7 @@ Build it with `stet build`, which writes tmp/main, and then try it:
     tmp/main locate examples/cable.csv 32280 --from "St Thomas"
     tmp/main search examples/cable.csv examples/readings.csv
     tmp/main splice examples/cable.csv examples/repair.csv -o tmp/revised.csv
+    tmp/main rename tmp/revised.csv RJ1 "Joint 7" -o tmp/renamed.csv
 
 - `check` prints the list's totals, or its mistakes with their line numbers. The other commands check the list too.
 - `locate` estimates where a fault is, from the length of cable between it and either shore.
@@ -19,7 +20,9 @@ Build it with `stet build`, which writes tmp/main, and then try it:
       positions removed: none
       positions inserted: RJ1, RB1, RJ2
 
-It exits with 1 if a list, a repair, the readings, a shore or a distance is refused, with 2 for a wrong command line or a file that can't be read, and with 3 if the revised list couldn't be written, or the output would go into one of the inputs.
+- `rename` gives a position a new name, and saves or prints the revised list in the same way. It says `renamed: RJ1 to Joint 7` on standard error.
+
+It exits with 1 if a list, a repair, the readings, a name, a shore or a distance is refused, with 2 for a wrong command line or a file that can't be read, and with 3 if the revised list couldn't be written, or the output would go into one of the inputs.
 
 ## A list
 
@@ -31,7 +34,7 @@ A list is a CSV file of alternating records. Its first and last positions are th
     position,AC1,18.2900,-64.9900,alter course
 
 - `length,METERS` is optional, and can only be the first record. The file is refused unless its segments' cable adds up to exactly that, which catches one that's cut short or mistyped. Every revised list begins with its new length.
-- `removed,NAME` records come next, in a list only. Each names a position that a repair took out, and can't repeat another name in the list. `splice` adds them after the old ones, in list order. Leave them in, since they're what stops an old repair from going in again.
+- `removed,NAME` records come next, in a list only. Each names a position that a repair took out, or is a name that `rename` replaced, and can't repeat another name in the list. New ones go after the old ones, in list order. Leave them in, since they're what stops an old repair from going in again.
 - `position,NAME,LATITUDE,LONGITUDE` has a unique name, and WGS 84 decimal degrees. South and west are negative.
 - `segment,ROUTE,CABLE` needs at least as much cable as route. ROUTE has to be within 1% plus 20 m of the distance between the segment's ends. Leave it empty to have it worked out.
 - Any further cells on a position or a segment, such as a depth or a cable type, are notes, and are kept. On other records they have to be blank. A `"` is a CSV quote, so it can't be used as a ditto mark.
@@ -50,6 +53,12 @@ A repair is a `cut,SHORE,START,END` record, and then a short list of the joints 
     position,RJ2,18.0605,-64.9344,final joint
 
 START and END are meters of the old cable from SHORE, and the positions are listed going away from that shore. Their names have to be new: neither in the list, nor removed from it. The first and last are the joints with the old cable, where the ship laid them down. A repair is refused if the old cable that's left can't reach them.
+
+## Renaming
+
+`rename LIST OLD NEW` renames any position, a shore included. OLD is matched without regard to case. NEW is trimmed of spaces, and then used as it's typed, with any commas and quotes. It's refused if it's blank, has a control character, or is another position's name or a removed one. Put `--` before the names if one begins with `-`.
+
+The old name is kept as a `removed` record, such as `removed,RJ1`, so that the repair which laid that joint can't go in again. No later repair or rename can use it, so to undo a rename, go back to the old list. A shore's old name isn't kept, nor is one that still matches, as after a change of case.
 
 ## Readings
 
@@ -98,14 +107,21 @@ Proved, for every list and every repair:
 - The positions in the cut are gone, and nothing but the repair is added. What's left of a cut segment has just the cable that wasn't cut out, and keeps its notes.
 - Both shores, and every position outside the cut, are unchanged, down to the cells that are written. So is each segment between such a position and its own shore.
 - The revised list has the old removed names, and then those of the positions in the cut, in list order.
-- A repair that's been applied is refused from then on, however many later repairs have cut into it.
+- A repair that's been applied is refused from then on, however many later repairs have cut into it, and whatever has been renamed.
+
+Proved, for every list and every rename:
+- It's accepted if and only if a position has the old name, and the new one is a name that's neither removed nor another position's.
+- That position gets the new name, trimmed. Its other cells, the other positions and every segment are unchanged. That the new name doesn't hide a record is checked on every call.
+- The totals are the same, and every fault distance is located where it was, from either shore.
+- The new name matches that position and no other, and isn't a removed one. If the position is a shore, it chooses that shore.
+- The revised list has the old removed names, and then the old name, unless that's a shore's or still matches.
 
 Proved, for the files:
 - A list's records are accepted if and only if any removed names are at the top, the positions and segments alternate, their cells can be read, no note hides a record, no cable length looks as if it has a comma, the names are unique, each segment has enough cable and a route distance that agrees with the chart, and any `length` is first and true. The list is then just what they say.
 - A list or a repair that states its length is accepted only if its cable adds up to exactly that.
 - A repair that's read has the shore, the cut and the new cable that its records say, and no removed names.
 - The text of every list that's written begins with its true length, passes `check`, and reads back as the same list, removed names included.
-- Nothing is saved but the result of an accepted repair. No list or report is saved or printed until the system has said that its file isn't one of the inputs.
+- Nothing is saved but the result of an accepted repair or rename. No list or report is saved or printed until the system has said that its file isn't one of the inputs.
 
 Proved, for every fault distance:
 - It's located if and only if it's on the cable, in the segment and at the point that's exactly that much cable from the shore.
@@ -131,4 +147,4 @@ Also only tested:
 - That the commands pass on the right files, numbers and text, the printed reports and their route distances, the messages, and the exit codes.
 - That a link or a redirection to an input counts as that input, and that a crash can't leave the revised list half saved.
 
-src/service_life.tests compares the tool with a plain model on cables that bend, through up to six repairs that are laid off the line and cut into each other. src/search_model.tests compares what `search` prints with a model that asks each reading about every meter of the cable.
+src/service_life.tests compares the tool with a plain model on cables that bend, through up to six repairs that are laid off the line and cut into each other, with renames between them. src/search_model.tests compares what `search` prints with a model that asks each reading about every meter of the cable.
