@@ -107,44 +107,53 @@ Proved, for every list and every repair:
 - The positions in the cut are gone, and nothing but the repair is added. What's left of a cut segment has just the cable that wasn't cut out, and keeps its notes.
 - Both shores, and every position outside the cut, are unchanged, down to the cells that are written. So is each segment between such a position and its own shore.
 - The revised list has the old removed names, and then those of the positions in the cut, in list order.
-- A repair that's been applied is refused from then on, however many later repairs have cut into it, and whatever has been renamed.
+- A repair that's been applied is refused from then on, however many later repairs have cut into it, and whatever has been renamed in the list. It's known only by its names, so a copy of it with new names can go in again.
 
 Proved, for every list and every rename:
-- It's accepted if and only if a position has the old name, and the new one is a name that's neither removed nor another position's.
-- That position gets the new name, trimmed. Its other cells, the other positions and every segment are unchanged. That the new name doesn't hide a record is checked on every call.
-- The totals are the same, and every fault distance is located where it was, from either shore.
-- The new name matches that position and no other, and isn't a removed one. If the position is a shore, it chooses that shore.
-- The revised list has the old removed names, and then the old name, unless that's a shore's or still matches.
+- It's accepted if and only if a position has the old name, and the new name is valid, isn't a removed one, and isn't another position's.
+- That position gets the new name, trimmed. Its other cells, the other positions and every segment are unchanged.
+- The totals are the same, and every fault is located where it was, from either shore.
+- The new name finds that position and no other, and isn't taken for a removed one. A renamed shore is the same end of the cable as before.
+- The removed names are kept. The old name is added to them, unless it was a shore's, or it matches the new name, as after a change of case.
 
 Proved, for the files:
-- A list's records are accepted if and only if any removed names are at the top, the positions and segments alternate, their cells can be read, no note hides a record, no cable length looks as if it has a comma, the names are unique, each segment has enough cable and a route distance that agrees with the chart, and any `length` is first and true. The list is then just what they say.
+- A list is read as just what its records say. They're accepted if and only if:
+  - Any `length` is first and true, any removed names come next, and then positions and segments alternate.
+  - Every cell can be read, and no cable length looks as if it has a comma.
+  - No quoted note has swallowed a record below it, as happens with ditto marks. After a rename, that's checked again on every call.
+  - The names are unique, removed ones included.
+  - Each segment has enough cable, and a route distance that agrees with the chart.
 - A list or a repair that states its length is accepted only if its cable adds up to exactly that.
 - A repair that's read has the shore, the cut and the new cable that its records say, and no removed names.
 - The text of every list that's written begins with its true length, passes `check`, and reads back as the same list, removed names included.
-- Nothing is saved but the result of an accepted repair or rename. No list or report is saved or printed until the system has said that its file isn't one of the inputs.
+- Nothing is saved but the result of an accepted repair or rename.
+- `splice`, `rename` and `search` make sure that the `-o` file, or else standard output, isn't one of their inputs before they write to it. For `check` and `locate`, that's only tested. No command does so for standard error, so `2>> LIST` adds its messages to the list.
 
 Proved, for every fault distance:
 - It's located if and only if it's on the cable, in the segment and at the point that's exactly that much cable from the shore.
-- The estimate is the same from both shores, and a shore's name chooses that shore.
-- After a repair, a fault inside a new segment is placed between that segment's own positions, by its cable length. One inside a segment that ends short of the cut is placed where it was, at the same distance from its own shore.
+- It's measured from the shore that's named, and the same fault gets the same estimate from either shore.
+- After a repair, a fault inside a new segment is placed between that segment's own positions, by its cable length. One inside a segment that the cut didn't touch is placed where it was, at the same distance from the shore on its side of the cut.
 
 Proved, for every list and all readings:
 - The records are accepted if and only if there's at least one, and each is a reading that allows some of the cable. What it allows is exactly what the rule above gives.
 - If there's one fault and every reading is within its error, there's one stretch, and it holds the fault, even one that's between two whole meters. It holds no point that a reading rules out.
-- There's one stretch if and only if some point suits every reading, and it's just those points. There are two if and only if the two directions fall short of each other, and each is just what its own readings all allow. Directions that have passed each other are refused, with the meters between them.
+- There's one stretch if and only if some point suits every reading, and it's just those points.
+- There are two if and only if the readings toward each shore agree among themselves, but the two directions fall short of each other. Each stretch is just what its own readings all allow.
+- Directions that have passed each other are refused, with the meters between them.
 - Readings are said to disagree if and only if two toward one shore have no point in common, and the two that are named are such a pair.
 - The order of the readings changes neither the stretches nor whether they're refused.
 - The positions and cable that are found in a stretch are just those that lie in it, in list order, and the cable adds up to exactly its length. Printing them, with their notes and the stretch's start, middle and end, is only tested.
 
 The proofs are about runs that finish, so they don't rule out a panic or running out of memory. They take these jobs as given, which are only tested:
 - Distances on the earth, and the coordinates of a point part way along a segment.
-- What a cell means as a name, as degrees, as an excess or as a kind of record, which notes hide a record, which lengths look as if they have a comma, and which names count as the same.
+- What a cell means as a name, as degrees, as an excess or as a kind of record, which notes have swallowed a record, which lengths look as if they have a comma, and which names count as the same.
 
 Also only tested:
-- Reading a file that has a byte-order mark or rows of blank cells, and that a well-formed repair file is read.
+- Reading a file that has a byte-order mark or blank rows.
+- That a well-formed repair file is accepted, and that a comma in a cut's numbers is refused.
 - That a cut segment's route distance is exactly the charted one. It's proved to be within the tolerance.
 - That every mistaken reading is reported, and not just the first.
 - That the commands pass on the right files, numbers and text, the printed reports and their route distances, the messages, and the exit codes.
-- That a link or a redirection to an input counts as that input, and that a crash can't leave the revised list half saved.
+- That a link to an input, or standard output that's redirected to one, counts as that input, and that a crash can't leave the revised list half saved.
 
 src/service_life.tests compares the tool with a plain model on cables that bend, through up to six repairs that are laid off the line and cut into each other, with renames between them. src/search_model.tests compares what `search` prints with a model that asks each reading about every meter of the cable.
