@@ -275,6 +275,39 @@ test "ditto marks don't hide a repair's cable" with scenarios {
   })
 }
 
+test "ditto marks for numbers don't hide a repair's cable, or a list's shore" with scenarios {
+  with_tool(() => {
+    lines = [
+      "cut,St Thomas,31800,32800",
+      "position,RJ1,18.0692,-64.9355,initial joint",
+      "segment,,2300,spare",
+      "position,RB1,18.0670,-64.9170,bight",
+      `segment,,2300,"`,
+      `position,RB2,",-64.9160,"`,
+      `segment,,",spare`,
+      "position,RJ2,18.0605,-64.9344,final",
+    ]
+    write_file("ditto.csv", "{lines.join("\n")}\n")
+    expect run_command("splice cable.csv ditto.csv -o out")
+      == refused(1, ["ditto.csv:5: a quote opens a note that runs on into the records below"])
+    expect read_file("out") is none
+
+    write_file(
+      "list.csv",
+      """
+        position,A,18,-65,sand
+        segment,,2200,armor
+        position,B,18,-64.98,"
+        segment,,","
+        position,C,",-64.96,beach
+
+        """,
+    )
+    expect run_command("check list.csv")
+      == refused(1, ["list.csv:3: a quote opens a note that runs on into the records below"])
+  })
+}
+
 test "the example repair is refused if it's cut short" with scenarios {
   with_tool(() => {
     lines = repair.utf8_lossy().lines()
