@@ -257,6 +257,39 @@ test "whatever notes are typed, a list that's accepted has every line" (
   expect list.positions.size == rest.size + 1 and list.cable_length() == 100 * rest.size
 }
 
+// Each line of a list has four cells after its kind, and any of them may be a ditto mark.
+const typed_out = [
+  ["A", "18.0", "-65.0", "sand"],
+  ["0", "100", "armor", "buried"],
+  ["B", "18.0", "-65.0", "sand"],
+  ["0", "100", "armor", "buried"],
+  ["C", "18.0", "-65.0", "sand"],
+  ["0", "100", "armor", "buried"],
+  ["D", "18.0", "-65.0", "sand"],
+]
+
+// This tries every way to put them in three lines that follow each other, which is enough to hide a
+// position and a segment.
+test "wherever ditto marks are typed, a list that's accepted has every line" {
+  (first, spelling, ending) = (each(0..5), each(Spelling.all), each("\n", "\r\n"))
+  for dittos in 0..4096 {
+    var text = ""
+    for index, cells in typed_out {
+      text.add(if index % 2 == 0 { spelling.position } else { spelling.segment })
+      for column, cell in cells {
+        bit = 4 * (index - first) + column
+        text.add(if 0 <= bit < 12 and ((dittos >> bit) & 1) == 1 { `,"` } else { ",{cell}" })
+      }
+
+      text.add(ending)
+    }
+
+    list = read(text) catch _ { continue }
+    expect list.positions.map(position => position.name) == ["A", "B", "C", "D"]
+    expect list.cable_length() == 300
+  }
+}
+
 // From 100,000 m on, a comma passes, since the digits before it are a likely length themselves.
 type GroupedMeters = Int where 1000 <= it < 100_000
 
