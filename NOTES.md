@@ -20,6 +20,7 @@
 14. A stretch's `cable` lines add up to exactly its length.
 15. Renaming moves nothing. The totals are the same, and every fault is located where it was.
 16. After a rename, every command knows the position by its new name.
+17. Ditto marks never hide a position or a segment in a file that's accepted.
 
 ## Other rules
 - The files are CSV.
@@ -34,7 +35,7 @@
 - Names are compared without regard to case or to spaces around them, and can't have control characters.
 - A removed name is written without spaces of any kind around it, such as no-break ones. If a position repeats it, the mistake is reported on the position's line.
 - A repair that uses a removed name is refused for that, even if its cut is also off the cable or another of its names is in use.
-- A quoted note may have several lines. It's refused if a later one reads as a record, with `position` or `segment` in its first cell and a number in its third, since that's what two ditto marks make.
+- A quoted note may have several lines. In looking for one that begins as a record does, a CR by itself ends a line too, and spaces of any kind are ignored.
 - A segment is at most 1,000,000,000 m long.
 - A list's mistakes are reported in stages: the order of its records, then their cells, then each segment's lengths, and last the stated `length`. A stage runs only if those before it found nothing.
 - The revised list keeps each position's cells as they were written, but for the name that `rename` changes. It has LF line endings, no blank lines, and every route distance filled in.

@@ -37,7 +37,8 @@ A list is a CSV file of alternating records. Its first and last positions are th
 - `removed,NAME` records come next, in a list only. Each names a position that a repair took out, or is a name that `rename` replaced, and can't repeat another name in the list. New ones go after the old ones, in list order. Leave them in, since they're what stops an old repair from going in again.
 - `position,NAME,LATITUDE,LONGITUDE` has a unique name, and WGS 84 decimal degrees. South and west are negative.
 - `segment,ROUTE,CABLE` needs at least as much cable as route. ROUTE has to be within 1% plus 20 m of the distance between the segment's ends. Leave it empty to have it worked out.
-- Any further cells on a position or a segment, such as a depth or a cable type, are notes, and are kept. On other records they have to be blank. A `"` is a CSV quote, so it can't be used as a ditto mark.
+- Any further cells on a position or a segment, such as a depth or a cable type, are notes, and are kept. On other records they have to be blank.
+- A `"` is a CSV quote, so it can't be used as a ditto mark: all that's between two of them is one cell. So a quoted note may have several lines, but it's refused if a later one begins with `position` or `segment` and then a comma, in any case and with any spaces around the word. That includes prose such as "Position, depth unconfirmed".
 - Numbers have no commas. A segment such as `segment,,2,300` is refused: it has no ROUTE, one or two digits of CABLE, and then exactly three digits. If the 300 really is a note, fill in ROUTE.
 
 ## A repair

@@ -322,8 +322,16 @@ test "any other number after a cable length is a note" {
   expect segment.cable == cable and segment.notes[0] == note
 }
 
-test "a note may have several lines" {
-  note = "Surveyed in 2019.\nPosition, depth, and armor unconfirmed.\nsegment\n1,2,3"
+test "no later line of a note may begin as a record does" {
+  line =
+    each("position,", "Position, depth unconfirmed", " \tSEGMENT ,x", "\u{a0}segment\u{a0},1,2")
+  note = "\"Surveyed in 2019.{each("\n", "\r\n", "\r", "\n\nRelaid.\n")}{line}\""
+  expect problems_in(["{west},{note}", "segment,1113,1150", east]) == ["1: {records.runaway_note}"]
+  expect problems_in([west, "segment,1113,1150,DA,{note}", east]) == ["2: {records.runaway_note}"]
+}
+
+test "any other note may have several lines" {
+  note = "Position, as laid.\nPosition unconfirmed, as laid\nsegment\nsegments, 2, 3\n1,2,3\n"
   list = read("{west},\"{note}\"\nsegment,1113,1150,\"{note}\"\n{east}")
   expect list.positions[0].cells[4] == note and list.segments[0].notes == [note]
 }

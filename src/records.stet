@@ -1,6 +1,7 @@
 // The CSV records that the tool's files are made of, and the mistakes that are found in them.
 import csv
 import system
+import unicode
 
 pub data Record { line: Int, cells: List<Text> }
 
@@ -71,16 +72,20 @@ pub fn cell_at(cells: [Text], index: Int) -> Str {
 
 pub fn kind_of(cells: [Text]) -> Text { cell_at(cells, 0).lower_ascii() }
 
+const line_breaks = ascii_set("\r\n")
+
 // CSV reads all that's between two stray quotes, such as ditto marks, as one cell. So a note may
-// have several lines, but no later one may be a record.
+// have several lines, but no later one may begin as a record does.
 pub fn hides_record(cells: [Text]) -> Bool {
-  cells.any(cell => cell.cut('\n').1 is some(rest) and rest.lines().any(looks_like_record))
+  cells.any(cell => {
+    cell.find_in(line_breaks) is some(at) and cell[at..].split_in(line_breaks).any(begins_record)
+  })
 }
 
-// Both kinds of record have a number in their third cell, which prose is unlikely to.
-fn looks_like_record(line: Str) -> Bool {
-  cells: List<Text> = line.split(',').map(cell => Text(cell))
-  kind_of(cells) is "position" | "segment" and cell_at(cells, 2).to_float() is not none
+// Only the first cell counts, since the note may end in any other.
+fn begins_record(line: Str) -> Bool {
+  (word, rest) = line.cut(',')
+  rest is not none and unicode.trim(word).lower_ascii() is "position" | "segment"
 }
 
 pub const runaway_note = "a quote opens a note that runs on into the records below"
