@@ -213,7 +213,7 @@ pub fn from_records(rows: [Record]) -> Route {
   }
 
   body = rows[start..]
-  check_alternation(body)
+  check_alternation(body) catch e { fail with_runaway_notes(e, body) }
 
   var problems = List<Problem>(), length: Int? = none
   if has_length {
@@ -467,6 +467,16 @@ fn check_alternation(rows: [Record]) {
   if not problems.is_empty() { fail Invalid { problems } }
   if rows.size < 3 {
     fail records.invalid(none, "expected at least two positions and a segment")
+  }
+}
+
+// Records can be out of order because a note has swallowed some, so any such note is reported too.
+fn with_runaway_notes(disorder: Invalid, rows: [Record]) -> Invalid {
+  notes = rows
+    .filter(row => records.hides_record(row.cells))
+    .map(row => row.problem(records.runaway_note))
+  Invalid {
+    problems: (notes + disorder.problems).sorted_by(problem => problem.line else Int.max_value()),
   }
 }
 

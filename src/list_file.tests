@@ -330,6 +330,18 @@ test "no later line of a note may begin as a record does" {
   expect problems_in([west, "segment,1113,1150,DA,{note}", east]) == ["2: {records.runaway_note}"]
 }
 
+test "a note that runs on is reported, even if it puts the other records out of order" {
+  expect problems_in(["{west},\"", "segment,1113,1150,\"", east])
+    == ["1: {records.runaway_note}", "3: a segment is missing before this position"]
+  expect problems_in(["{west},\"", "segment,1113,1150", "{east},\""])
+    == ["1: {records.runaway_note}", "0: expected at least two positions and a segment"]
+  expect problems_in([west, west, "segment,1113,1150,\"", "{east},\""]) == [
+    "2: a segment is missing before this position",
+    "3: {records.runaway_note}",
+    "3: a position is missing after this segment",
+  ]
+}
+
 test "any other note may have several lines" {
   note = "Position, as laid.\nPosition unconfirmed, as laid\nsegment\nsegments, 2, 3\n1,2,3\n"
   list = read("{west},\"{note}\"\nsegment,1113,1150,\"{note}\"\n{east}")
