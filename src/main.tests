@@ -318,6 +318,16 @@ test "the example repair is refused if it's cut short" with scenarios {
   })
 }
 
+test "the example repair is refused if it's cut short in its last longitude" with scenarios {
+  with_tool(() => {
+    write_file("short.csv", repair.utf8_lossy().trim_suffix("344,final joint\n"))
+    expect run_command("splice cable.csv short.csv -o out") == refused(1, [
+      "short.csv:7: the file ends in a longitude, so it may be cut short. If it's whole, end the line",
+    ])
+    expect read_file("out") is none
+  })
+}
+
 test "the example list is refused if a length is mistyped" with scenarios {
   with_tool(() => {
     write_file("typo.csv", cable.utf8_lossy().replace("26680", "266800"))
