@@ -21,6 +21,7 @@
 15. Renaming moves nothing. The totals are the same, and every fault is located where it was.
 16. After a rename, every command knows the position by its new name.
 17. Ditto marks never hide a position or a segment in a file that's accepted.
+18. A file that states its length, and is then cut short at any byte, never gives a position other coordinates.
 
 ## Other rules
 - The files are CSV.
@@ -36,8 +37,9 @@
 - A removed name is written without spaces of any kind around it, such as no-break ones. If a position repeats it, the mistake is reported on the position's line.
 - A repair that uses a removed name is refused for that, even if its cut is also off the cable or another of its names is in use.
 - A quoted note may have several lines. In looking for one that begins as a record does, a CR by itself ends a line too, and spaces of any kind are ignored.
+- A file ends in a longitude even if that is quoted, empty or followed by spaces.
 - A segment is at most 1,000,000,000 m long.
-- A list's mistakes are reported in stages: the order of its records, then their cells, then each segment's lengths, and last the stated `length`. A stage runs only if those before it found nothing, but a note that swallows records is reported with their order too.
+- A list's mistakes are reported in stages: whether it ends in a longitude, then the order of its records, then their cells, then each segment's lengths, and last the stated `length`. A stage runs only if those before it found nothing, but a note that swallows records is reported with their order too.
 - The revised list keeps each position's cells as they were written, but for the name that `rename` changes. It has LF line endings, no blank lines, and every route distance filled in.
 - `-o` replaces an existing file, unless that's the list or the repair. No command prints into one of its inputs either, as after `>> LIST`. But `> LIST` empties the list before the tool starts.
 - A mistaken reading is reported once, for the first thing that's wrong with it. A file with no readings is refused.

@@ -40,6 +40,7 @@ A list is a CSV file of alternating records. Its first and last positions are th
 - Any further cells on a position or a segment, such as a depth or a cable type, are notes, and are kept. On other records they have to be blank.
 - A `"` is a CSV quote, so it can't be used as a ditto mark: all that's between two of them is one cell. So a quoted note may have several lines, but it's refused if a later one begins with `position` or `segment` and then a comma, in any case and with any spaces around the word. That includes prose such as "Position, depth unconfirmed".
 - Numbers have no commas. A segment such as `segment,,2,300` is refused: it has no ROUTE, one or two digits of CABLE, and then exactly three digits. If the 300 really is a note, fill in ROUTE.
+- A list or a repair is refused if it ends in a position's longitude, with no comma or line ending after it, since it may have been cut short. If it's whole, end the line. Any other file may lack its last line ending.
 
 ## A repair
 
@@ -95,7 +96,8 @@ The middle is halfway by cable, rounded toward the first shore. The places and r
 ## What can still get through
 
 - Two faults that are closer together than the readings' errors can show as one.
-- A file with no `length` can be cut short unnoticed, or have a cable length that's typed too long. Even with one, it can pass if it has lost no cable, as when it stops part way through its last line.
+- A file with no `length` can be cut short unnoticed, or have a cable length that's typed too long. Even with one, it can pass if it has lost no cable, as when only segments of 0 m are missing.
+- A last note can be cut short unnoticed, even with a `length`.
 - A comma after a filled ROUTE can pass, as in `segment,0,2,300`, which is 2 m of cable. So can one after three digits, as in `segment,,120,500`. A `length` catches both.
 - Positions that were removed before lists had `removed` records aren't remembered. So a repair that had been cut out whole by then can go in again.
 

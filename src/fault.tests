@@ -8,6 +8,7 @@ const slack_list = """
   position,B,0,0.01
   segment,1113,2226
   position,C,0,0.02
+
   """
 
 fn place_of(shore: Shore, distance: Int) -> Text? {

@@ -20,6 +20,7 @@ pub spec fn describes(rows: [Record], list: Route) -> Bool {
     and (not has_length or states_length(rows[0].cells, cable_in(list.segments)))
     and states_removed(rows[first..start], list.removed)
     and describes_cable(rows[start..], list)
+    and not ends_in_longitude(rows[rows.size - 1])
 }
 
 spec fn states_removed(rows: [Record], names: [Name]) -> Bool {
@@ -203,6 +204,13 @@ pub fn from_records(rows: [Record]) -> Route {
     }
   }
 
+  if rows.last() is some(last) and ends_in_longitude(last) {
+    fail records.invalid(
+      last.line,
+      "the file ends in a longitude, so it may be cut short. If it's whole, end the line",
+    )
+  }
+
   has_length = rows.first() is some(row) and row.kind() == "length"
   first = if has_length { 1 } else { 0 }
   start = first + count_removed(rows[first..])
@@ -232,6 +240,11 @@ pub fn from_records(rows: [Record]) -> Route {
   }
 
   list
+}
+
+// A longitude that has lost digits is still a longitude, and a stated length can't give it away.
+fn ends_in_longitude(row: Record) -> Bool {
+  not row.has_line_ending and row.kind() == "position" and row.cells.size == 4
 }
 
 fn read_length(row: Record) -> Int {

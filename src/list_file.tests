@@ -4,8 +4,10 @@ import ./samples { Stretch, list_of }
 const west = "position,A,0,-66"
 const east = "position,B,0,-65.99"
 
+fn file_of(lines: [Str]) -> Text { lines.map(line => "{line}\n").join("") }
+
 fn problems_in(lines: [Str]) -> List<Text> {
-  _ = read(lines.join("\n")) catch e {
+  _ = read(file_of(lines)) catch e {
     return e.problems.map(problem => "{problem.line else 0}: {problem.message}")
   }
 
@@ -71,6 +73,18 @@ test "a file must be CSV text" {
   expect read([0xff]) fails Invalid { .. }
 }
 
+test "a file that ends in a longitude may be cut short" {
+  cut_short = "the file ends in a longitude, so it may be cut short. If it's whole, end the line"
+  last = each(east, "{east} ", "POSITION,B,0,-6", "position,B,0,", `position,B,0,"-65.99"`)
+  above = each("{west},\"two\nlines\"\nsegment,1113,1150\n", "length,1150\n\r\n,,\n")
+  expect read("{above}{last}") fails records.invalid(4, cut_short)
+}
+
+test "any other file may lack its last line ending" {
+  rest = each(",", ",beach man", `,"beach"`, "\n ", "\r\n,,,", "\n\"\"")
+  expect read("{west}\nsegment,1113,1150\n{east}{rest}").cable_length() == 1150
+}
+
 test "a name that's only invisible spaces is no name" {
   name = each("\u{a0}", "\u{200b}", " \u{3000} \u{feff}")
   expect problems_in([west, "segment,1113,1150", "position,{name},0,-65.99"])
@@ -96,14 +110,14 @@ test "a route distance is within 1% plus 20 m of the chart's" {
 }
 
 test "an empty route distance comes from the chart" {
-  expect read("{west}\nsegment,,1150\n{east}").route_distance() == 1113
-  expect read("{west}\nsegment,,1082\n{east}").route_distance() == 1082
+  expect read("{west}\nsegment,,1150\n{east}\n").route_distance() == 1113
+  expect read("{west}\nsegment,,1082\n{east}\n").route_distance() == 1082
   expect problems_in([west, "segment,,1081", east])
     == ["2: the cable length is 1081 m, but A and B are 1113 m apart"]
 }
 
 test "a stated length has to be exactly the segments' cable" {
-  cable = "{west}\nsegment,1113,1150\n{east}"
+  cable = "{west}\nsegment,1113,1150\n{east}\n"
   expect read("{each("length,1150", " LENGTH , 01150 ,, ")}\n{cable}") == read(cable)
   wrong = each(0, 1113, 1149, 1151, Int.max_value())
   expect problems_in(["", "length,{wrong}", cable])
@@ -179,7 +193,7 @@ test "a removed name follows the rules for names" {
 }
 
 test "no kind of space is kept around a removed name, or is a name by itself" {
-  cable = "{west}\nsegment,1113,1150\n{east}"
+  cable = "{west}\nsegment,1113,1150\n{east}\n"
   for code in 0..0x10000 {
     space = Char.of(u32(code)) else continue
     if not space.is_space() { continue }
@@ -204,10 +218,10 @@ test "any position's name can be remembered, and can't then be used" (
   after: Padding,
 ) {
   name = "\"{before.text}{core.replace("\"", "\"\"")}{after.text}\""
-  text = "position,{name},0,-66\nsegment,1113,1150\nposition,East shore,0,-65.99"
+  text = "position,{name},0,-66\nsegment,1113,1150\nposition,East shore,0,-65.99\n"
   named = read(text) catch _ { return }
   list = read(
-    "removed,{name}\nposition,West shore,0,-66\nsegment,1113,1150\nposition,East shore,0,-65.99"
+    "removed,{name}\nposition,West shore,0,-66\nsegment,1113,1150\nposition,East shore,0,-65.99\n"
   )
   expect list.removed == [named.positions[0].bare_name()]
   expect read(write(list)) == list
@@ -253,7 +267,8 @@ test "whatever notes are typed, a list that's accepted has every line" (
     lines.push("{spelling.position},P{index + 1},18,-65{on_position.text}")
   }
 
-  list = read(lines.join(if is_crlf { "\r\n" } else { "\n" })) catch _ { return }
+  ending = if is_crlf { "\r\n" } else { "\n" }
+  list = read("{lines.join(ending)}{ending}") catch _ { return }
   expect list.positions.size == rest.size + 1 and list.cable_length() == 100 * rest.size
 }
 
@@ -294,7 +309,7 @@ test "wherever ditto marks are typed, a list that's accepted has every line" {
 type GroupedMeters = Int where 1000 <= it < 100_000
 
 // Both ends are in one place, so the chart can't give away a short length.
-fn coil(segment: Str) -> List<Text> { ["position,A,18,-65", segment, "position,B,18,-65"] }
+fn coil(segment: Str) -> Text { file_of(["position,A,18,-65", segment, "position,B,18,-65"]) }
 
 test "with or without a comma, a cable length is never read as another" (
   meters: GroupedMeters,
@@ -302,8 +317,8 @@ test "with or without a comma, a cable length is never read as another" (
   spelling: Spelling,
 ) {
   typed = meters.with_commas().replace(",", each(",", ", ", ""))
-  lines = coil("{spelling.segment},{each("", " ")},{typed}{note.text}")
-  list = read(lines.join("\n")) catch _ { return }
+  text = coil("{spelling.segment},{each("", " ")},{typed}{note.text}")
+  list = read(text) catch _ { return }
   expect list.cable_length() == meters
 }
 
@@ -318,7 +333,7 @@ test "any other number after a cable length is a note" {
     (",2,30m", 2, "30m"),
     (",2,,300", 2, ""),
   )
-  segment = read(coil("segment,{cells}").join("\n")).segments[0]
+  segment = read(coil("segment,{cells}")).segments[0]
   expect segment.cable == cable and segment.notes[0] == note
 }
 
@@ -344,7 +359,7 @@ test "a note that runs on is reported, even if it puts the other records out of 
 
 test "any other note may have several lines" {
   note = "Position, as laid.\nPosition unconfirmed, as laid\nsegment\nsegments, 2, 3\n1,2,3\n"
-  list = read("{west},\"{note}\"\nsegment,1113,1150,\"{note}\"\n{east}")
+  list = read("{west},\"{note}\"\nsegment,1113,1150,\"{note}\"\n{east}\n")
   expect list.positions[0].cells[4] == note and list.segments[0].notes == [note]
 }
 
@@ -367,7 +382,7 @@ fn damaged(text: Str, damage: Damage, pick: u16) -> List<u8> {
     :lost_pair_of_lines => {
       lines = text.lines()
       first = Int(pick) % (lines.size - 1)
-      return concat([lines[..first].join("\n"), "\n", lines[first + 2..].join("\n")])
+      return concat([lines[..first].join("\n"), "\n", file_of(lines[first + 2..])])
     }
   }
 
@@ -386,7 +401,7 @@ test "a written list that's damaged is never accepted with another length" (
 }
 
 test "any notes survive being written" (notes: Notes) {
-  plain = read("{west}\nsegment,1113,1150\n{east}")
+  plain = read("{west}\nsegment,1113,1150\n{east}\n")
   list = Route(plain.positions, [Segment { ..plain.segments[0], notes }], [])
   expect read(write(list)) == list
 }

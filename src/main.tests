@@ -195,6 +195,7 @@ const later_repair = """
   position,SJ1,18.0718,-64.9360
   segment,,6000
   position,SJ2,18.0580,-64.9340
+
   """
 
 const twice_revised = """
@@ -269,7 +270,7 @@ test "ditto marks don't hide a repair's cable" with scenarios {
       `segment,,1400,"`,
       "position,RJ2,18.0605,-64.9344",
     ]
-    write_file("ditto.csv", lines.join("\n"))
+    write_file("ditto.csv", "{lines.join("\n")}\n")
     expect run_command("splice cable.csv ditto.csv -o out")
       == refused(1, ["ditto.csv:5: a quote opens a note that runs on into the records below"])
   })

@@ -11,6 +11,7 @@ const cable = """
   position,TJ,18.0450,-65.0000
   segment,1107,1151
   position,East,18.0550,-65.0000
+
   """
 
 fn seen_in(text: Str) -> List<(Int, Shore, Int, Int)> {

@@ -3,7 +3,8 @@ import csv
 import system
 import unicode
 
-pub data Record { line: Int, cells: List<Text> }
+// Only a file's last record can lack a line ending.
+pub data Record { line: Int, cells: List<Text>, has_line_ending: Bool = true }
 
 // A mistake in a file. It has no line if it's about the whole file.
 pub data Problem { line: Int?, message: Text }
@@ -60,6 +61,11 @@ pub fn read(bytes: [u8]) -> List<Record> {
     if not reader.row.all(cell => cell.is_blank()) {
       found.push(Record { line: reader.line, cells: reader.row })
     }
+  }
+
+  // The reader still has the file's last row, which isn't a record if it's blank.
+  if not bytes.ends_with("\n") and not is_blank_from(reader.row, 0) {
+    found[found.size - 1].has_line_ending = false
   }
 
   found

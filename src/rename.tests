@@ -78,9 +78,9 @@ test "any new name is refused, or reads back and finds its position" (name: Text
 
 // There's enough slack for the old cable to reach the joints a second time.
 test "a repair is still refused once all of its positions have been renamed" {
-  list = list_file.read("position,A,0,0\nsegment,,2000\nposition,B,0,0.01")
+  list = list_file.read("position,A,0,0\nsegment,,2000\nposition,B,0,0.01\n")
   repair =
-    repair_file.read("cut,A,900,1000\nposition,X,0,0.005\nsegment,,300\nposition,Y,0,0.005", list)
+    repair_file.read("cut,A,900,1000\nposition,X,0,0.005\nsegment,,300\nposition,Y,0,0.005\n", list)
   var revised = splice.apply(list, repair).revised
   for name in ["X", "Y"] { revised = apply(revised, name, "Joint {name}").revised }
   expect splice.apply(revised, repair) fails :name_removed("X")

@@ -13,7 +13,7 @@ fn repair_of(list: Route, cut: Cut, extra: Int) -> Repair {
   cable = cut.end - cut.start + extra
   Repair {
     cut,
-    laid: list_file.read("position,X,{places[0]}\nsegment,,{cable},new\nposition,Y,{places[1]}"),
+    laid: list_file.read("position,X,{places[0]}\nsegment,,{cable},new\nposition,Y,{places[1]}\n"),
   }
 }
 
@@ -48,7 +48,7 @@ test "a joint replaces a position that's exactly at the cut, unless it's a shore
 }
 
 test "a stub's route distance is charted to where its joint was laid" {
-  laid = list_file.read("position,X,0,0.0005\nsegment,,300\nposition,Y,0,0.002")
+  laid = list_file.read("position,X,0,0.0005\nsegment,,300\nposition,Y,0,0.002\n")
   cut = Cut { shore: :first, start: 100, end: 200 }
   segments = apply(three_segments(), Repair { cut, laid }).revised.segments
   expect segments.map(segment => (Int(segment.route), segment.cable))
@@ -80,7 +80,7 @@ test "a repair is refused if it's off the cable, or the old cable can't reach a 
 }
 
 test "a repair can't reuse a name, even one that it removes" {
-  laid = list_file.read("position,X,0,0.002\nsegment,,300\nposition,p1,0,0.004")
+  laid = list_file.read("position,X,0,0.002\nsegment,,300\nposition,p1,0,0.004\n")
   cut = Cut { shore: :first, start: 300, end: 400 }
   expect apply(three_segments(), Repair { cut, laid }) fails :name_in_use("p1")
 }
@@ -90,7 +90,7 @@ test "a repair can't use a removed name, wherever its cut is" {
   revised = apply(list, repair_of(list, Cut { shore: :last, start: 300, end: 800 }, 50)).revised
   expect revised.removed == ["P1", "P2"]
 
-  laid = list_file.read("position,Z,0,0\nsegment,,300\nposition, p2 ,0,0")
+  laid = list_file.read("position,Z,0,0\nsegment,,300\nposition, p2 ,0,0\n")
   cut = Cut { shore: :first, start: 0, end: each(0, 5000) }
   expect apply(revised, Repair { cut, laid }) fails :name_removed("p2")
 }
