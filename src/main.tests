@@ -358,6 +358,21 @@ test "a comma in a cable length doesn't turn 2,300 m into 2 m" with scenarios {
   })
 }
 
+test "decimal commas don't move a list or a repair" with scenarios {
+  with_tool(() => {
+    remedy = "is a note, writing the longitude with a point keeps it as one"
+    africa = "34,-64 looks like a decimal comma. If -64 {remedy}"
+    write_file("list.csv", "position,A,18,34,-64,97\nsegment,,120000\nposition,B,17,34,-64,89\n")
+    expect run_command("check list.csv")
+      == refused(1, ["list.csv:1: {africa}", "list.csv:3: {africa}"])
+
+    write_file("comma.csv", repair.utf8_lossy().replace("-64.9170", "-64,9170"))
+    expect run_command("splice cable.csv comma.csv -o out")
+      == refused(1, ["comma.csv:5: -64,9170 looks like a decimal comma. If 9170 {remedy}"])
+    expect read_file("out") is none
+  })
+}
+
 test "a repair that adds no cable is applied with a warning" with scenarios {
   with_tool(() => {
     joints = "position,X,17.9590,-64.9212\nsegment,,2100\nposition,Y,17.9410,-64.9205\n"
