@@ -1,3 +1,4 @@
+import ./earth { Place }
 import ./samples { Stretch, list_of }
 
 // These two are 1,113 m apart.
@@ -335,6 +336,31 @@ test "any other number after a cable length is a note" {
   )
   segment = read(coil("segment,{cells}")).segments[0]
   expect segment.cable == cable and segment.notes[0] == note
+}
+
+// Degrees as a person types them, with a point or a comma before any decimals.
+type WholeDegrees = Int where -89 <= it <= 89
+type Decimals = Int where 0 <= it <= 9999
+data TypedDegrees { whole: WholeDegrees, decimals: Decimals? }
+
+fn TypedDegrees.with_mark(self, mark: Str) -> Text {
+  if @decimals is some(digits) { "{@whole}{mark}{digits}" } else { "{@whole}" }
+}
+
+// The cable reaches anywhere, so the chart can't give away a wrong place.
+fn place_in(cells: Str) -> Place {
+  read(file_of([west, "segment,,30000000", "position,B,{cells}"])).positions[1].place
+}
+
+test "with points or commas, a position is never read as another place" (
+  latitude: TypedDegrees,
+  longitude: TypedDegrees,
+  note: TypedNote,
+) {
+  meant = place_in("{latitude.with_mark(".")},{longitude.with_mark(".")}")
+  typed = [latitude.with_mark(each(".", ",")), longitude.with_mark(each(".", ","))]
+  place = place_in("{typed.join(each(",", ", "))}{note.text}") catch _ { return }
+  expect place == meant
 }
 
 test "no later line of a note may begin as a record does" {
