@@ -38,6 +38,7 @@
 - A repair that uses a removed name is refused for that, even if its cut is also off the cable or another of its names is in use.
 - A quoted note may have several lines. In looking for one that begins as a record does, a CR by itself ends a line too, and spaces of any kind are ignored.
 - A file ends in a longitude even if that is quoted, empty or followed by spaces.
+- A decimal comma is reported in place of any other mistake in the longitude. The number after it may have spaces of any kind around it.
 - A segment is at most 1,000,000,000 m long.
 - A list's mistakes are reported in stages: whether it ends in a longitude, then the order of its records, then their cells, then each segment's lengths, and last the stated `length`. A stage runs only if those before it found nothing, but a note that swallows records is reported with their order too.
 - The revised list keeps each position's cells as they were written, but for the name that `rename` changes. It has LF line endings, no blank lines, and every route distance filled in.

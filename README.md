@@ -40,6 +40,7 @@ A list is a CSV file of alternating records. Its first and last positions are th
 - Any further cells on a position or a segment, such as a depth or a cable type, are notes, and are kept. On other records they have to be blank.
 - A `"` is a CSV quote, so it can't be used as a ditto mark: all that's between two of them is one cell. So a quoted note may have several lines, but it's refused if a later one begins with `position` or `segment` and then a comma, in any case and with any spaces around the word. That includes prose such as "Position, depth unconfirmed".
 - Numbers have no commas. A segment such as `segment,,2,300` is refused: it has no ROUTE, one or two digits of CABLE, and then exactly three digits. If the 300 really is a note, fill in ROUTE.
+- Degrees take a decimal point. A position such as `position,A,18,34,-64,97` is refused: its longitude has no point, and the next cell is a number, which is digits with an optional sign and at most one point. If that number really is a note, write the longitude with a point.
 - A list or a repair is refused if it ends in a position's longitude, with no comma or line ending after it, since it may have been cut short. If it's whole, end the line. Any other file may lack its last line ending.
 
 ## A repair

@@ -262,10 +262,10 @@ test "whatever notes are typed, a list that's accepted has every line" (
   spelling: Spelling,
   is_crlf: Bool,
 ) {
-  var lines: List<Text> = ["position,P0,18,-65{first.text}"]
+  var lines: List<Text> = ["position,P0,18,-65.0{first.text}"]
   for index, (on_segment, on_position) in rest {
     lines.push("{spelling.segment},,100{on_segment.text}")
-    lines.push("{spelling.position},P{index + 1},18,-65{on_position.text}")
+    lines.push("{spelling.position},P{index + 1},18,-65.0{on_position.text}")
   }
 
   ending = if is_crlf { "\r\n" } else { "\n" }
@@ -361,6 +361,36 @@ test "with points or commas, a position is never read as another place" (
   typed = [latitude.with_mark(each(".", ",")), longitude.with_mark(each(".", ","))]
   place = place_in("{typed.join(each(",", ", "))}{note.text}") catch _ { return }
   expect place == meant
+}
+
+test "a number after a longitude with no point looks like a decimal comma" {
+  longitude = each("-66", "3420")
+  number = each("12", "-64.97", "+5", "5.", "-.5", "007", "\u{a0}12", "9".repeat(400))
+  remedy = "If {number} is a note, writing the longitude with a point keeps it as one"
+  expect problems_in(["position,A,0.0, {longitude} , {number} ", "segment,1113,1150", east])
+    == ["1: {longitude},{number} looks like a decimal comma. {remedy}"]
+}
+
+test "anything else after a longitude is a note" {
+  for note in [
+    "",
+    "-",
+    ".",
+    "+.",
+    "1.2.3",
+    "+-1",
+    "1-",
+    "- 1",
+    "1 2",
+    "1e3",
+    "12 m",
+    ",12",
+    `"1,2"`,
+  ] {
+    expect place_in("18,-65,{note}") == place_in("18,-65")
+  }
+
+  expect place_in("18,{each("-65.0", "-65.")},{each("12", "-4.5")}") == place_in("18,-65")
 }
 
 test "no later line of a note may begin as a record does" {

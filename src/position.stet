@@ -14,7 +14,7 @@ pub type Position {
   // The cells that are written say this name and this place.
   claim kind_of(@cells) == "position" and name_in(cell_at(@cells, 1)) == @name
   claim latitude_in(@cells) == @place.latitude and longitude_in(@cells) == @place.longitude
-  claim not hides_record(@cells)
+  claim not hides_record(@cells) and not has_decimal_comma(@cells)
 
 // A name with no spaces around it, as it's given to a position or remembered once that's removed.
 pub type Name = Text where bare_name_in(it.trim()) == it
@@ -56,6 +56,11 @@ pub fn Position.read(row: Record) -> Position {
   name = name_in(row.cell(1)) else fail row.problem(needs_name)
   latitude = latitude_in(row.cells)
     else fail row.problem("latitude must be decimal degrees from -90 to 90, not \"{row.cell(2)}\"")
+  if has_decimal_comma(row.cells) {
+    remedy = "If {row.cell(4)} is a note, writing the longitude with a point keeps it as one"
+    fail row.problem("{row.cell(3)},{row.cell(4)} looks like a decimal comma. {remedy}")
+  }
+
   longitude = longitude_in(row.cells) else fail row.problem(
     "longitude must be decimal degrees from -180 to 180, not \"{row.cell(3)}\""
   )
@@ -80,3 +85,16 @@ fn latitude_in(cells: [Text]) -> Latitude? { Latitude.of(try read_degrees(cell_a
 fn longitude_in(cells: [Text]) -> Longitude? { Longitude.of(try read_degrees(cell_at(cells, 3))) }
 
 fn read_degrees(text: Str) -> Degrees? { Degrees.from_float(try text.to_float(), :half_even) }
+
+// `position,A,18,34,-64,97` is likelier to mean 18.34, -64.97 than 18, 34 with two notes.
+fn has_decimal_comma(cells: [Text]) -> Bool {
+  not cell_at(cells, 3).has('.') and is_number(unicode.trim(cell_at(cells, 4)))
+}
+
+// Digits, with an optional sign and at most one point.
+fn is_number(text: Str) -> Bool {
+  digits = text.strip_prefix("-") else text.strip_prefix("+") else text
+  digits.bytes.any(byte => byte.is_digit())
+    and digits.bytes.all(byte => byte.is_digit() or byte == '.')
+    and digits.count(".") <= 1
+}
