@@ -11,15 +11,25 @@ for input in list repair readings; do
   ln -s $input.csv $input.soft
 done
 
-expect_refused() {
-  echo "trying $1"
+expect_untouched() {
+  echo "trying $2"
   code=0
-  eval "\"\$PROGRAM\" $1" 2> err || code=$?
+  eval "\"\$PROGRAM\" $2" > out 2> err || code=$?
   cmp list.original list.csv
   cmp repair.original repair.csv
   cmp readings.original readings.csv
-  [ "$code" = 3 ]
+  [ "$code" = "$1" ]
+}
+
+expect_refused() {
+  expect_untouched 3 "$1"
   grep -q 'is one of the inputs' err
+}
+
+expect_silent() {
+  expect_untouched 3 "$1"
+  [ ! -s out ]
+  [ ! -e new.csv ]
 }
 
 for name in csv hard soft; do
@@ -37,6 +47,9 @@ for name in csv hard soft; do
     expect_refused "rename list.csv A C $way list.$name"
   done
 done
+
+expect_silent "splice list.csv repair.csv -o new.csv 2>> list.csv"
+expect_silent "rename list.csv A C >> list.csv 2>&1"
 
 # Any other file takes the output.
 "$PROGRAM" splice list.csv repair.csv >> revised.csv 2> err
