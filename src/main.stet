@@ -38,6 +38,13 @@ Command is cli.Cli
 Output is cli.Cli { out as "-o --out FILE" }
 Locate is cli.Cli { from as "--from SHORE" }
 
+fn Command.inputs(self) -> List<cli.File> {
+  match self {
+    :check(list) | :locate(list, _, _) | :rename(list, _, _, _) => [list]
+    :search(list, other) | :splice(list, other, _) => [list, other]
+  }
+}
+
 type Failure =
   | invalid(file: Text, problems: List<records.Problem>)
   | refused(Text)
@@ -59,6 +66,15 @@ fn read_list(file: cli.File) -> Route {
 }
 
 fn stdout_path() -> Path { "/dev/stdout" }
+
+fn stderr_path() -> Path { "/dev/stderr" }
+
+// Standard error was found not to be a file, or to be another one, or they couldn't be compared.
+spec fn is_apart_from_stderr(input: cli.File) -> Bool {
+  (any io.stat(path) returned stat { path == stderr_path() and stat?.kind != :file })
+    or io.is_same_file(stderr_path(), input.path()) returned false
+    or io.is_same_file(stderr_path(), input.path()) failed
+}
 
 // With no `out`, the output is standard output, which is a file too after `>> FILE`. A terminal
 // isn't a file, so it may be both an input and the output.
@@ -172,6 +188,9 @@ fn run(command: Command) {
   // Nothing is printed but by the two functions that protect the inputs.
   claim never uses Stdout except [print_report, write_list]
 
+  // Only the command's inputs are read.
+  claim before read_bytes(file) { command.inputs().has(file) }
+
   match command {
     :check(list) => print_report(report.summary(read_list(list)), [list])
     :locate(list, meters, options) => locate(list, options.from, meters)
@@ -211,6 +230,15 @@ fn explain(failure: Failure) -> u8 {
 }
 
 fn main() -> u8 {
+  // Once the command line is understood, nothing is printed or saved if standard error is an input.
+  claim never uses Log except [cli.report, run, explain]
+  claim never uses Stdout except [cli.read, cli.report, run]
+  claim never uses files except [files.read, run]
+  claim before explain(_) { run called }
+  claim before run(given) {
+    every input in given.inputs() { is_apart_from_stderr(input) }
+  }
+
   command = cli.read<Command>("splicer") catch e { return cli.report(e) }
   run(command) catch failure { return explain(failure) }
   0

@@ -48,8 +48,28 @@ for name in csv hard soft; do
   done
 done
 
-expect_silent "splice list.csv repair.csv -o new.csv 2>> list.csv"
-expect_silent "rename list.csv A C >> list.csv 2>&1"
+# Nor do its messages, whether it would have worked, been refused, or failed to read or save a file.
+ln -s loop loop
+for name in csv hard soft; do
+  for way in '2>> FILE' '2<> FILE' '>> FILE 2>&1'; do
+    for input in list repair readings; do
+      file=$input.csv
+      redirection=$(echo "$way" | sed "s/FILE/$input.$name/")
+      expect_silent "check $file $redirection"
+      expect_silent "check /dev/stdin < $file $redirection"
+      expect_silent "locate $file 5 --from A $redirection"
+      expect_silent "rename $file A C $redirection"
+      expect_silent "rename $file A C -o new.csv $redirection"
+      expect_silent "rename $file A C -o nowhere/new.csv $redirection"
+      for other in list.csv repair.csv readings.csv missing loop .; do
+        for files in "$file $other" "$other $file"; do
+          expect_silent "search $files $redirection"
+          expect_silent "splice $files -o new.csv $redirection"
+        done
+      done
+    done
+  done
+done
 
 # Any other file takes the output.
 "$PROGRAM" splice list.csv repair.csv >> revised.csv 2> err
