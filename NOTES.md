@@ -2,6 +2,7 @@
 
 ## Open questions
 - Should a position's old name be free again after `rename`? Only its names stop a repair from going in twice (rule 6), and a list doesn't say which positions came from a repair. So the old name of any position but a shore is kept as a `removed` record. The cost is that a later repair can't use RJ1 again, no position can be renamed to it, even to undo the rename, and `splice` and `search` call it removed. Freeing it would take another kind of record.
+- Is it worth `may read anything` in package.stet to close a gap in rule 19? If `-o` names a folder by mistake, the limits won't follow a link out of that folder. So with an input that's such a link, or with `-o /dev`, the tool can't see that standard error is an input, and the refusal is added to it. The limits have been kept.
 
 ## Rules that must always hold
 1. The new cable length is the old length, minus what was removed, plus what was inserted, in whole meters.
@@ -22,6 +23,7 @@
 16. After a rename, every command knows the position by its new name.
 17. Ditto marks never hide a position or a segment in a file that's accepted.
 18. A file that states its length, and is then cut short at any byte, never gives a position other coordinates.
+19. Once its command line is understood, no command adds anything to an input.
 
 ## Other rules
 - The files are CSV.
@@ -42,7 +44,7 @@
 - A segment is at most 1,000,000,000 m long.
 - A list's mistakes are reported in stages: whether it ends in a longitude, then the order of its records, then their cells, then each segment's lengths, and last the stated `length`. A stage runs only if those before it found nothing, but a note that swallows records is reported with their order too.
 - The revised list keeps each position's cells as they were written, but for the name that `rename` changes. It has LF line endings, no blank lines, and every route distance filled in.
-- `-o` replaces an existing file, unless that's the list or the repair. No command prints into one of its inputs either, as after `>> LIST`. But `> LIST` empties the list before the tool starts.
+- An input that can't be looked up is taken not to be standard error, and is reported as unreadable.
 - A mistaken reading is reported once, for the first thing that's wrong with it. A file with no readings is refused.
 - The message says that a name was removed whether it's a reading's FROM or its TOWARD.
 - EXCESS is digits and at most one point, straight before the `%`. So `.7%` is read, but `+1%`, `1 %` and `0.700%` aren't.

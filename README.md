@@ -22,7 +22,7 @@ Build it with `stet build`, which writes tmp/main, and then try it:
 
 - `rename` gives a position a new name, and saves or prints the revised list in the same way. It says `renamed: RJ1 to Joint 7` on standard error.
 
-It exits with 1 if a list, a repair, the readings, a name, a shore or a distance is refused, with 2 for a wrong command line or a file that can't be read, and with 3 if the revised list couldn't be written, or the output would go into one of the inputs.
+It exits with 1 if a list, a repair, the readings, a name, a shore or a distance is refused, with 2 for a wrong command line or a file that can't be read, and with 3 if the revised list couldn't be written, or the output would go into one of the inputs. If standard error is one of the input files, as after `2>> LIST`, it exits with 3, and prints and saves nothing. A terminal or a pipe isn't such a file, and a wrong command line is still reported there.
 
 ## A list
 
@@ -100,6 +100,8 @@ The middle is halfway by cable, rounded toward the first shore. The places and r
 - A file with no `length` can be cut short unnoticed, or have a cable length that's typed too long. Even with one, it can pass if it has lost no cable, as when only segments of 0 m are missing.
 - A last note can be cut short unnoticed, even with a `length`.
 - A comma after a filled ROUTE can pass, as in `segment,0,2,300`, which is 2 m of cable. So can one after three digits, as in `segment,,120,500`. A `length` catches both.
+- `> LIST` or `2> LIST` empties the list before the tool starts, and `-o` replaces any file but an input, even a newer list.
+- A message can still go into an input after `2>> LIST` if `-o` also names a folder, and that's /dev or has the link by which the list is named.
 - Positions that were removed before lists had `removed` records aren't remembered. So a repair that had been cut out whole by then can go in again.
 
 ## What's proved, and what's tested
@@ -131,7 +133,8 @@ Proved, for the files:
 - A repair that's read has the shore, the cut and the new cable that its records say, and no removed names.
 - The text of every list that's written begins with its true length, passes `check`, and reads back as the same list, removed names included.
 - Nothing is saved but the result of an accepted repair or rename.
-- `splice`, `rename` and `search` make sure that the `-o` file, or else standard output, isn't one of their inputs before they write to it. For `check` and `locate`, that's only tested. No command does so for standard error, so `2>> LIST` adds its messages to the list.
+- `splice`, `rename` and `search` make sure that the `-o` file, or else standard output, isn't one of their inputs before they write to it. For `check` and `locate`, that's only tested.
+- Once its command line is understood, no command reads, prints or saves anything until it has compared standard error with each file that it may read. It goes on only if standard error isn't a file, or each input is another file or couldn't be looked up.
 
 Proved, for every fault distance:
 - It's located if and only if it's on the cable, in the segment and at the point that's exactly that much cable from the shore.
@@ -158,6 +161,6 @@ Also only tested:
 - That a cut segment's route distance is exactly the charted one. It's proved to be within the tolerance.
 - That every mistaken reading is reported, and not just the first.
 - That the commands pass on the right files, numbers and text, the printed reports and their route distances, the messages, and the exit codes.
-- That a link to an input, or standard output that's redirected to one, counts as that input, and that a crash can't leave the revised list half saved.
+- That a link to an input, or standard output or standard error that's redirected to one, counts as that input, and that a crash can't leave the revised list half saved.
 
 src/service_life.tests compares the tool with a plain model on cables that bend, through up to six repairs that are laid off the line and cut into each other, with renames between them. src/search_model.tests compares what `search` prints with a model that asks each reading about every meter of the cable.

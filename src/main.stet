@@ -76,6 +76,11 @@ spec fn is_apart_from_stderr(input: cli.File) -> Bool {
     or io.is_same_file(stderr_path(), input.path()) failed
 }
 
+// A terminal or a pipe isn't a file, so it may be both an input and standard error.
+fn is_stderr(input: cli.File) -> Bool {
+  io.stat(stderr_path())?.kind == :file and io.is_same_file(stderr_path(), input.path())
+}
+
 // With no `out`, the output is standard output, which is a file too after `>> FILE`. A terminal
 // isn't a file, so it may be both an input and the output.
 fn protect_inputs(inputs: [cli.File], out: Path?) {
@@ -240,6 +245,9 @@ fn main() -> u8 {
   }
 
   command = cli.read<Command>("splicer") catch e { return cli.report(e) }
+
+  // An input that can't be looked up can't be read either, which `run` reports.
+  if command.inputs().any(input => is_stderr(input) catch io.Error(_) { false }) { return 3 }
   run(command) catch failure { return explain(failure) }
   0
 }

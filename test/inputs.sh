@@ -75,3 +75,17 @@ done
 "$PROGRAM" splice list.csv repair.csv >> revised.csv 2> err
 "$PROGRAM" check revised.csv >> out
 grep -qx 'cable length: 195 m' out
+grep -q 'positions inserted: X, Y' err
+
+# A pipe or a device may be both an input and standard error.
+mkfifo pipe
+exec 3<> pipe
+expect_untouched 2 "splice missing pipe 2>&3"
+head -n 1 <&3 | grep -q 'missing: no such file'
+expect_untouched 1 "check /dev/null 2> /dev/null"
+
+# A wrong command line has no inputs, so it's reported wherever standard error goes.
+code=0
+"$PROGRAM" locate list.csv 2>> list.csv || code=$?
+[ "$code" = 2 ]
+grep -q splicer list.csv
