@@ -599,6 +599,18 @@ test "search and locate know a renamed position by its new name" with scenarios 
   })
 }
 
+test "a renamed joint isn't just called removed" with scenarios {
+  with_tool(() => {
+    write_file("list.csv", revised)
+    expect run_command("rename list.csv RJ1 'Joint 7' -o new.csv").exit_code == 0
+    gone = "a position named RJ1 was removed from the list, or renamed"
+    write_file("tests.csv", "reading,RJ1,St Croix,30,50,0%\n")
+    expect run_command("search new.csv tests.csv") == refused(1, ["tests.csv:1: {gone}"])
+    expect run_command("splice new.csv repair.csv")
+      == refused(1, ["{gone}. Has this repair been applied?"])
+  })
+}
+
 test "check and splice know a renamed position by its new name" with scenarios {
   with_tool(() => {
     expect run_command("rename cable.csv 'St Thomas' Magens -o new.csv").exit_code == 0
