@@ -611,6 +611,32 @@ test "a renamed joint isn't just called removed" with scenarios {
   })
 }
 
+test "wherever an old name is given, no message says that it was removed and not renamed"
+    with scenarios {
+  name = each("AC1", "AC2", "J1", "AC3")
+  with_tool(() => {
+    expect run_command("rename cable.csv {name} X -o new.csv").exit_code == 0
+    write_file("from.csv", "reading,{name},St Croix,30,50,0%\n")
+    write_file("toward.csv", "reading,St Croix,{name},30,50,0%\n")
+    write_file("shore.csv", repair.utf8_lossy().replace("St Thomas", name))
+    write_file("joint.csv", repair.utf8_lossy().replace("RB1", name))
+    for command in [
+      "locate new.csv 5 --from {name}",
+      "search new.csv from.csv",
+      "search new.csv toward.csv",
+      "splice new.csv shore.csv",
+      "splice new.csv joint.csv",
+      "rename new.csv {name} Y",
+      "rename new.csv X {name}",
+    ] {
+      result = run_command(command)
+      expect result.exit_code == 1
+      expect result.stderr.count("removed")
+        == result.stderr.count("was removed from the list, or renamed")
+    }
+  })
+}
+
 test "check and splice know a renamed position by its new name" with scenarios {
   with_tool(() => {
     expect run_command("rename cable.csv 'St Thomas' Magens -o new.csv").exit_code == 0
