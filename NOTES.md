@@ -1,7 +1,6 @@
 # Notes
 
 ## Open questions
-- Should a position's old name be free again after `rename`? Only its names stop a repair from going in twice (rule 6), and a list doesn't say which positions came from a repair. So the old name of any position but a shore is kept as a `removed` record. The cost is that a later repair can't use RJ1 again, no position can be renamed to it, even to undo the rename, and `splice` and `search` call it removed. Freeing it would take another kind of record.
 - Is it worth `may read anything` in package.stet to close a gap in rule 19? If `-o` names a folder by mistake, the limits won't follow a link out of that folder. So with an input that's such a link, or with `-o /dev`, the tool can't see that standard error is an input, and the refusal is added to it. The limits have been kept.
 
 ## Rules that must always hold
@@ -46,7 +45,7 @@
 - The revised list keeps each position's cells as they were written, but for the name that `rename` changes. It has LF line endings, no blank lines, and every route distance filled in.
 - An input that can't be looked up is taken not to be standard error, and is reported as unreadable.
 - A mistaken reading is reported once, for the first thing that's wrong with it. A file with no readings is refused.
-- The message says that a name was removed whether it's a reading's FROM or its TOWARD.
+- A message says that a removed name "was removed from the list, or renamed", since a list doesn't say which. That's so whether it's a reading's FROM or its TOWARD.
 - EXCESS is digits and at most one point, straight before the `%`. So `.7%` is read, but `+1%`, `1 %` and `0.700%` aren't.
 - The two readings that are said to disagree are the one whose stretch ends first, in list order, and the one whose stretch starts last. If readings disagree toward both shores, only those toward the last shore are reported.
 - `search` trims a note of spaces of any kind. Each control character that's left becomes one space, so CR LF becomes two. Marks that change the direction of text count as control characters, as they do in names.

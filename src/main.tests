@@ -251,7 +251,7 @@ test "a repair is still refused once a later one has cut all of it out" with sce
     expect run_command("splice first.csv later.csv -o second.csv").exit_code == 0
     expect read_file("second.csv") == twice_revised
     expect run_command("splice second.csv repair.csv -o out") == refused(1, [
-      "a position named RJ1 was removed from the list. Has this repair been applied?",
+      "a position named RJ1 was removed from the list, or renamed. Has this repair been applied?",
     ])
     expect read_file("out") is none
   })
@@ -555,7 +555,7 @@ test "mistaken readings are all reported before any are combined" with scenarios
       "reading,AC1,St Thomas,6000,50,0%",
     ])
       == refused(1, [
-        "readings.csv:1: a position named rj1 was removed from the list",
+        "readings.csv:1: a position named rj1 was removed from the list, or renamed",
         "readings.csv:4: the fault is at least 5950 m of cable from AC1, but St Thomas is only 5920 m away",
       ])
   })

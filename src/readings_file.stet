@@ -145,7 +145,7 @@ fn read_reading(row: Record, list: Route, lookup: Lookup) -> Reading {
   (from, to) = (row.cell(1), row.cell(2))
   for name in [from, to] {
     if lookup.removed.has(unicode.name_key(name)) {
-      fail row.problem("a position named {name} was removed from the list")
+      fail row.problem(report.removed_or_renamed(name))
     }
   }
 

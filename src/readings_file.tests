@@ -56,9 +56,9 @@ test "a reading is from a position, toward another that's a shore" {
     == ["1: a reading from {shore} has to be toward the other shore"]
 }
 
-test "a removed name is said to have been removed" {
+test "a removed name is said to have been removed, or renamed" {
   expect problems_in("reading,{each("OLD JOINT,East", "West,OLD JOINT")},1,1,0%")
-    == ["1: a position named OLD JOINT was removed from the list"]
+    == ["1: a position named OLD JOINT was removed from the list, or renamed"]
 }
 
 test "a reading and its error are whole meters, up to a billion" {

@@ -111,11 +111,15 @@ pub fn conflict(list: Route, reason: Conflict) -> Text {
 
 fn extent(stretch: Stretch) -> Text { "{stretch.start} m to {stretch.end} m" }
 
+// A list doesn't say why it has a removed name.
+pub fn removed_or_renamed(name: Str) -> Text {
+  "a position named {name} was removed from the list, or renamed"
+}
+
 pub fn refusal(list: Route, repair: Repair, reason: Refusal) -> Text {
   match reason {
     :past_the_shore => off_the_cable(list, repair.cut.end)
-    :name_removed(name) =>
-      "a position named {name} was removed from the list. Has this repair been applied?"
+    :name_removed(name) => "{removed_or_renamed(name)}. Has this repair been applied?"
     :name_in_use(name) =>
       "the list already has a position named {name}. Has this repair been applied?"
     :out_of_reach(kept, joint, cable) => {
@@ -148,10 +152,10 @@ fn names(positions: [Position]) -> Text {
 pub fn rename_refusal(reason: rename.Refusal) -> Text {
   match reason {
     :no_position(name) => "the list has no position named \"{name}\""
-    :old_name_removed(name) => "a position named {name} was removed from the list, or renamed"
+    :old_name_removed(name) => removed_or_renamed(name)
     :not_a_name => position.needs_name
     :new_name_in_use(name) => "the list already has a position named {name}"
-    :new_name_removed(name) => "a position named {name} was removed from the list, or renamed, so that name can't be used again"
+    :new_name_removed(name) => "{removed_or_renamed(name)}, so that name can't be used again"
   }
 }
 
