@@ -88,10 +88,11 @@ pub fn read(bytes: [u8]) -> Route {
   from_records(rows)
 }
 
-// The bytes are the list as CSV, beginning with its length.
+// The bytes are the list as CSV, beginning with its length, and with its last line ended.
 pub spec fn is_written(bytes: [u8], list: Route) -> Bool {
   table = records.table_in(bytes)
   records.is_plain(bytes)
+    and bytes.ends_with("\n")
     and cable_in(list.segments) <= Int.max_value()
     and table.size == row_count(list)
     and every i in 0..table.size { records.are_same(row_of(list, i), table[i]) }

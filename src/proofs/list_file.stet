@@ -4,7 +4,7 @@ part of list_file
 
 proof fn written_table_is_list(bytes: [u8], list: Route) {
   require is_utf8(bytes) and csv.is_written_table(bytes, rows_of(list), ',', false)
-  require cable_in(list.segments) <= Int.max_value()
+  require bytes.ends_with("\n") and cable_in(list.segments) <= Int.max_value()
   claim is_written(bytes, list)
 
   start = 1 + list.removed.size
@@ -34,6 +34,7 @@ proof fn position_is_not_blank(position: Position) {
 proof fn written_rows_describe(bytes: [u8], rows: [Record], list: Route) {
   require is_written(bytes, list) and rows.size == records.table_in(bytes).size
   require every i in 0..rows.size { records.are_same(rows[i].cells, records.table_in(bytes)[i]) }
+  require every row in rows { row.has_line_ending }
   claim describes(rows, list)
 
   prove every i in 0..rows.size { rows[i].cells == row_of(list, i) }
