@@ -77,8 +77,19 @@ spec fn is_apart_from_stderr(input: cli.File) -> Bool {
 }
 
 // A terminal or a pipe isn't a file, so it may be both an input and standard error.
-fn is_stderr(input: cli.File) -> Bool {
-  io.stat(stderr_path())?.kind == :file and io.is_same_file(stderr_path(), input.path())
+fn is_stderr_among(inputs: [cli.File]) -> Bool {
+  claim result or every input in inputs { is_apart_from_stderr(input) }
+
+  for input in inputs {
+    // An input that can't be looked up can't be read either, which is reported later.
+    is_same = io.is_same_file(stderr_path(), input.path()) catch _ { continue }
+    if is_same {
+      stat = io.stat(stderr_path()) catch _ { return true }
+      return stat?.kind == :file
+    }
+  }
+
+  false
 }
 
 // With no `out`, the output is standard output, which is a file too after `>> FILE`. A terminal
@@ -245,9 +256,7 @@ fn main() -> u8 {
   }
 
   command = cli.read<Command>("splicer") catch e { return cli.report(e) }
-
-  // An input that can't be looked up can't be read either, which `run` reports.
-  if command.inputs().any(input => is_stderr(input) catch io.Error(_) { false }) { return 3 }
+  if is_stderr_among(command.inputs()) { return 3 }
   run(command) catch failure { return explain(failure) }
   0
 }
