@@ -1,6 +1,7 @@
 # Notes
 
 ## Open questions
+- Should a note be refused if it ends in a line break? Rule 17 has a gap where ditto marks stand for the words `segment` and `position` themselves. After a line that ends in a ditto mark, `",,2200,"` and then `",C,18,-64.96` are read as more notes. Neither line begins as a record does, and other notes of several lines have to pass, so such a file is accepted.
 - Is it worth `may read anything` in package.stet to close a gap in rule 19? If `-o` names a folder by mistake, the limits won't follow a link out of that folder. So with an input that's such a link, or with `-o /dev`, the tool can't see that standard error is an input, and the refusal is added to it. The limits have been kept.
 
 ## Rules that must always hold

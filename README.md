@@ -101,6 +101,10 @@ The middle is halfway by cable, rounded toward the first shore. The places and r
 - A last note can be cut short unnoticed, even with a `length`.
 - A comma after a filled ROUTE can pass, as in `segment,0,2,300`, which is 2 m of cable. So can one after three digits, as in `segment,,120,500`. A `length` catches both.
 - `> LIST` or `2> LIST` empties the list before the tool starts, and `-o` replaces any file but an input, even a newer list.
+- Repairs out of order, a mistyped cut and joints that are listed backward all pass, if the old cable reaches the joints.
+- A shore's old name can be given to another position, and two names can look alike.
+- `check`, `locate` and `search` exit with 101 if they can't write their output.
+- Ditto marks can still hide a segment and a position if they stand for the words `segment` and `position` themselves, on both lines.
 - A message can still go into an input after `2>> LIST` if `-o` also names a folder, and that's /dev or has the link by which the list is named.
 - Positions that were removed before lists had `removed` records aren't remembered. So a repair that had been cut out whole by then can go in again.
 
@@ -125,8 +129,9 @@ Proved, for every list and every rename:
 Proved, for the files:
 - A list is read as just what its records say. They're accepted if and only if:
   - Any `length` is first and true, any removed names come next, and then positions and segments alternate.
-  - Every cell can be read, and no cable length looks as if it has a comma.
-  - No quoted note has swallowed a record below it, as happens with ditto marks. After a rename, that's checked again on every call.
+  - The last one doesn't stop in a longitude, with no line ending.
+  - Every cell can be read, and no cable length or position looks as if it has a comma in a number.
+  - No quoted note has a later line that begins as a record does. After a rename, that's checked again on every call.
   - The names are unique, removed ones included.
   - Each segment has enough cable, and a route distance that agrees with the chart.
 - A list or a repair that states its length is accepted only if its cable adds up to exactly that.
@@ -134,7 +139,7 @@ Proved, for the files:
 - The text of every list that's written begins with its true length, passes `check`, and reads back as the same list, removed names included.
 - Nothing is saved but the result of an accepted repair or rename.
 - `splice`, `rename` and `search` make sure that the `-o` file, or else standard output, isn't one of their inputs before they write to it. For `check` and `locate`, that's only tested.
-- Once its command line is understood, no command reads, prints or saves anything until it has compared standard error with each file that it may read. It goes on only if standard error isn't a file, or each input is another file or couldn't be looked up.
+- Once its command line is understood, no command prints or saves anything until it has compared standard error with its inputs. It goes on only if standard error isn't a file, or each input is another file or couldn't be compared with it.
 
 Proved, for every fault distance:
 - It's located if and only if it's on the cable, in the segment and at the point that's exactly that much cable from the shore.
@@ -153,10 +158,11 @@ Proved, for every list and all readings:
 
 The proofs are about runs that finish, so they don't rule out a panic or running out of memory. They take these jobs as given, which are only tested:
 - Distances on the earth, and the coordinates of a point part way along a segment.
-- What a cell means as a name, as degrees, as an excess or as a kind of record, which notes have swallowed a record, which lengths look as if they have a comma, and which names count as the same.
+- What a cell means as a name, as degrees, as an excess or as a kind of record, which lines of a note begin as a record does, which lengths and positions look as if they have a comma, and which names count as the same.
 
 Also only tested:
-- Reading a file that has a byte-order mark or blank rows.
+- Reading a file that has a byte-order mark or blank rows, and noticing that its last record has no line ending.
+- That ditto marks never hide a position or a segment, and that a file that's cut short never moves a position.
 - That a well-formed repair file is accepted, and that a comma in a cut's numbers is refused.
 - That a cut segment's route distance is exactly the charted one. It's proved to be within the tolerance.
 - That every mistaken reading is reported, and not just the first.
