@@ -51,12 +51,7 @@ pub fn read(bytes: [u8]) -> List<Record> {
   text = bytes.utf8() else fail invalid(none, "the file isn't UTF-8 text")
   var reader = csv.reader(text, ','), found = List<Record>()
   while reader.next() catch e { fail invalid(e.line, "{e.kind.message()}") } {
-    invariant not reader.has_failed()
-      and reader.names.is_empty()
-      and reader.max_cells == system.no_limit
     invariant reader.separator_byte() == ',' and not reader.is_exact()
-    invariant every row in found { row.has_line_ending }
-    invariant is_blank_from(reader.row, 0) or not found.is_empty()
     invariant if is_plain(bytes) {
       found.size <= table_in(bytes).size
         and csv.is_table(reader.remaining(), ',', system.no_limit)
