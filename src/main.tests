@@ -373,6 +373,40 @@ test "decimal commas don't move a list or a repair" with scenarios {
   })
 }
 
+test "numbers and prose can still be notes, and a file can still end in one" with scenarios {
+  with_tool(() => {
+    note = "\"Surveyed in 2019.\nPosition unconfirmed, as laid\nsegments, 2, 3\""
+    lines = [
+      "position,West,0,0.0,12",
+      "segment,,1200,{note}",
+      "position,Mid,0,0.01,-450",
+      "segment,,1200",
+      "position,East,0,0.02,",
+    ]
+    write_file("list.csv", lines.join("\n"))
+    list = printed([
+      "length,2400",
+      "removed,Mid",
+      "position,West,0,0.0,12",
+      "segment,1113,1200,{note}",
+      "position,AC1,0,0.01,-450",
+      "segment,1113,1200",
+      "position,East,0,0.02,",
+    ])
+    expect run_command("rename list.csv Mid AC1")
+      == CommandResult { ..list, stderr: "renamed: Mid to AC1\n" }
+
+    cut_in_note = "position,West,0,0,beach,12\nsegment,,1200\nposition,East,0,0.01,beach man"
+    write_file("list.csv", "length,1200\n{cut_in_note}")
+    expect run_command("check list.csv") == printed([
+      "West to East: 2 positions",
+      "route distance: 1113 m",
+      "cable length: 1200 m",
+      "slack: 87 m (7.82%)",
+    ])
+  })
+}
+
 test "a repair that adds no cable is applied with a warning" with scenarios {
   with_tool(() => {
     joints = "position,X,17.9590,-64.9212\nsegment,,2100\nposition,Y,17.9410,-64.9205\n"
