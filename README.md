@@ -162,7 +162,7 @@ The proofs are about runs that finish, so they don't rule out a panic or running
 
 Also only tested:
 - Reading a file that has a byte-order mark or blank rows, and noticing that its last record has no line ending.
-- That ditto marks never hide a position or a segment, and that a file that's cut short never moves a position.
+- That ditto marks for names, numbers or notes never hide a position or a segment, and that a file that's cut short never moves a position.
 - That a well-formed repair file is accepted, and that a comma in a cut's numbers is refused.
 - That a cut segment's route distance is exactly the charted one. It's proved to be within the tolerance.
 - That every mistaken reading is reported, and not just the first.
