@@ -4,7 +4,8 @@ part proofs/list_file
 import csv
 import unicode
 import ./earth
-import ./position { Name, Position, bare_name_in }
+import ./names { Key, Name, key_of }
+import ./position { Position }
 import ./records { Invalid, Problem, Record, cell_at, is_blank_from, kind_of, meters_in }
 import ./route { CableMeters, Notes, Route, RouteMeters, Segment, cable_in }
 
@@ -23,10 +24,11 @@ pub spec fn describes(rows: [Record], list: Route) -> Bool {
     and not ends_in_longitude(rows[rows.size - 1])
 }
 
-spec fn states_removed(rows: [Record], names: [Name]) -> Bool {
-  rows.size == names.size and every i, row in rows {
+spec fn states_removed(rows: [Record], removed: [Name]) -> Bool {
+  rows.size == removed.size and every i, row in rows {
     kind_of(row.cells) == "removed"
-      and bare_name_in(cell_at(row.cells, 1)) == names[i]
+      and names.is_valid(cell_at(row.cells, 1))
+      and unicode.trim(cell_at(row.cells, 1)) == removed[i]
       and is_blank_from(row.cells, 2)
   }
 }
@@ -261,7 +263,7 @@ fn count_removed(rows: [Record]) -> Int {
 }
 
 // Returns the names, and the line of each by its key.
-fn read_removed(rows: [Record], edit problems: List<Problem>) -> (List<Name>, Map<Text, Int>) {
+fn read_removed(rows: [Record], edit problems: List<Problem>) -> (List<Name>, Map<Key, Int>) {
   proved require every row in rows { kind_of(row.cells) == "removed" }
   claim route.are_distinct(result.0) and has_keys_of(result.1, result.0)
   claim if problems.is_empty() { (old problems).is_empty() and states_removed(rows, result.0) }
@@ -271,43 +273,43 @@ fn read_removed(rows: [Record], edit problems: List<Problem>) -> (List<Name>, Ma
     }
   }
 
-  var names = List<Name>(), lines_by_name = Map<Text, Int>()
+  var removed = List<Name>(), lines_by_name = Map<Key, Int>()
   for index, row in rows {
-    invariant route.are_distinct(names) and has_keys_of(lines_by_name, names)
+    invariant route.are_distinct(removed) and has_keys_of(lines_by_name, removed)
     invariant if problems.is_empty() {
-      (old problems).is_empty() and states_removed(rows[..index], names)
+      (old problems).is_empty() and states_removed(rows[..index], removed)
     }
 
     invariant every list: Route {
       if (old problems).is_empty() and states_removed(rows, list.removed) {
-        problems.is_empty() and names == list.removed[..index]
+        problems.is_empty() and removed == list.removed[..index]
       }
     }
 
     {
       if not is_blank_from(row.cells, 2) { fail row.problem("expected only removed,NAME") }
 
-      // allow(slow-guard): it only goes over this one name again
-      name = Name(bare_name_in(row.cell(1)) else fail row.problem(position.needs_name))
-      if lines_by_name.get(unicode.name_key(name)) is some(line) {
+      if not names.is_valid(row.cell(1)) { fail row.problem(position.needs_name) }
+
+      name = names.trimmed(row.cell(1))
+      if lines_by_name.get(key_of(name)) is some(line) {
         fail row.problem(name_is_used(name, line))
       }
 
-      lines_by_name[unicode.name_key(name)] = row.line
-      names.push(name)
+      lines_by_name[key_of(name)] = row.line
+      removed.push(name)
     } catch problem {
       problems.push(problem)
     }
   }
 
-  (names, lines_by_name)
+  (removed, lines_by_name)
 }
 
-spec fn has_keys_of(lines_by_name: Map<Text, Int>, names: [Name]) -> Bool {
-  (every name in names { lines_by_name.has(unicode.name_key(name)) })
-    and every key, _ in lines_by_name {
-      any name in names { unicode.name_key(name) == key }
-    }
+spec fn has_keys_of(lines_by_name: Map<Key, Int>, names: [Name]) -> Bool {
+  (every name in names { lines_by_name.has(key_of(name)) }) and every key, _ in lines_by_name {
+    any name in names { key_of(name) == key }
+  }
 }
 
 fn name_is_used(name: Str, line: Int) -> Text { "the name {name} is already used on line {line}" }
@@ -316,7 +318,7 @@ fn name_is_used(name: Str, line: Int) -> Text { "the name {name} is already used
 // above these rows, which are reported with their own.
 fn read_cells(
   rows: [Record],
-  removed: Map<Text, Int>,
+  removed: Map<Key, Int>,
   earlier: [Problem],
 ) -> (List<Position>, List<StatedSegment>) {
   proved require alternates(rows)
@@ -345,7 +347,7 @@ fn read_cells(
   }
 
   var problems = copy earlier, positions = List<Position>(), stated = List<StatedSegment>()
-  var lines_by_name = Map<Text, Int>()
+  var lines_by_name = Map<Key, Int>()
   for index, row in rows {
     invariant if problems.is_empty() {
       earlier.is_empty() and positions.size == (index + 1) / 2 and stated.size == index / 2

@@ -224,7 +224,7 @@ test "any position's name can be remembered, and can't then be used" (
   list = read(
     "removed,{name}\nposition,West shore,0,-66\nsegment,1113,1150\nposition,East shore,0,-65.99\n"
   )
-  expect list.removed == [named.positions[0].bare_name()]
+  expect list.removed == [names.trimmed(named.positions[0].name)]
   expect read(write(list)) == list
   expect read("removed,{name}\n{text}") fails Invalid { .. }
 }

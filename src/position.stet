@@ -2,6 +2,7 @@
 // what the tool works with and what it writes can't come apart.
 import unicode
 import ./earth { Degrees, Latitude, Longitude, Place }
+import ./names { Key, Name, key_of }
 import ./records { Record, cell_at, hides_record, kind_of }
 
 pub type Position {
@@ -12,27 +13,16 @@ pub type Position {
   pub readonly cells: List<Text>,
 }
   // The cells that are written say this name and this place.
-  claim kind_of(@cells) == "position" and name_in(cell_at(@cells, 1)) == @name
+  claim kind_of(@cells) == "position" and cell_at(@cells, 1) == @name and names.is_valid(@name)
   claim latitude_in(@cells) == @place.latitude and longitude_in(@cells) == @place.longitude
   claim not hides_record(@cells) and not has_decimal_comma(@cells)
 
-// A name with no spaces around it, as it's given to a position or remembered once that's removed.
-pub type Name = Text where bare_name_in(it.trim()) == it
-
-// Two names are the same if they have the same key. `name_key` ignores the spaces too, but proofs
-// can't see that, and need to know that a name keeps its key once it's removed.
-pub fn Position.key(self) -> Text { unicode.name_key(unicode.trim(@name)) }
-
-pub fn Position.bare_name(self) -> Name {
-  claim unicode.name_key(result) == @key()
-
-  Name(unicode.trim(@name))
-}
+pub fn Position.key(self) -> Key { key_of(@name) }
 
 pub fn Position.notes(self) -> [Text] { @cells[4..] }
 
 pub fn Position.with_name(self, name: Name) -> Position {
-  claim result.name == name and result.key() == unicode.name_key(name) and result.place == @place
+  claim result.name == name and result.key() == key_of(name) and result.place == @place
   claim result.cells == @cells[..1] + [Text(name)] + @cells[2..]
 
   var cells = @cells
@@ -53,7 +43,8 @@ pub fn Position.read(row: Record) -> Position {
     if written.cells == row.cells { succeeds and result == written }
   }
 
-  name = name_in(row.cell(1)) else fail row.problem(needs_name)
+  name = row.cell(1)
+  if not names.is_valid(name) { fail row.problem(needs_name) }
   latitude = latitude_in(row.cells)
     else fail row.problem("latitude must be decimal degrees from -90 to 90, not \"{row.cell(2)}\"")
   if has_decimal_comma(row.cells) {
@@ -69,16 +60,6 @@ pub fn Position.read(row: Record) -> Position {
 }
 
 pub const needs_name = "a position needs a name, with no control characters"
-
-pub fn bare_name_in(cell: Str) -> Text? { unicode.trim(try name_in(cell)) }
-
-fn name_in(name: Str) -> Text? {
-  if name.is_blank() or name.chars.any(char => char.is_unsafe_to_print() or char is '\n' | '\t') {
-    return none
-  }
-
-  name
-}
 
 fn latitude_in(cells: [Text]) -> Latitude? { Latitude.of(try read_degrees(cell_at(cells, 2))) }
 

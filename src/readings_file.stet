@@ -1,7 +1,7 @@
 // Reads a file of test readings, and finds the stretch of cable that each one allows.
 part proofs/readings_file
 
-import unicode
+import ./names { Key, key_of }
 import ./reading { Excess, Meters, Percent, Reading }
 import ./records { Invalid, Problem, Record, cell_at, is_blank_from, kind_of, meters_in }
 import ./report
@@ -13,7 +13,7 @@ const reading_form = "reading,FROM,TOWARD,METERS,ERROR,EXCESS"
 // The record says just what the reading does.
 spec fn states(cells: [Text], list: Route, stated: Reading) -> Bool {
   kind_of(cells) == "reading"
-    and is_origin(list, unicode.name_key(cell_at(cells, 1)), stated.origin)
+    and is_origin(list, key_of(cell_at(cells, 1)), stated.origin)
     and list.shore_named(cell_at(cells, 1)) != stated.toward
     and list.shore_named(cell_at(cells, 2)) == stated.toward
     and meters_in(cells, 3) == Int(stated.meters)
@@ -23,7 +23,7 @@ spec fn states(cells: [Text], list: Route, stated: Reading) -> Bool {
 }
 
 // The position with this key is that much cable from the first shore.
-spec fn is_origin(list: Route, key: Text, origin: Int) -> Bool {
+spec fn is_origin(list: Route, key: Key, origin: Int) -> Bool {
   any index, position in list.positions {
     position.key() == key and origin == cable_in(list.segments[..index])
   }
@@ -44,7 +44,7 @@ spec fn is_seen_by(stated: Reading, length: Int, seen: Sighting) -> Bool {
 
 // What's looked up for each record, so that none of them has to go over the whole list. Names are
 // held by their keys, and an origin is a position's length of cable from the first shore.
-data Lookup { length: Int, origins: Map<Text, Int>, removed: Set<Text> }
+data Lookup { length: Int, origins: Map<Key, Int>, removed: Set<Key> }
 
 spec fn is_lookup_of(lookup: Lookup, list: Route) -> Bool {
   lookup.length == cable_in(list.segments)
@@ -58,7 +58,7 @@ spec fn is_lookup_of(lookup: Lookup, list: Route) -> Bool {
 fn Lookup.of(list: Route) -> Lookup {
   claim is_lookup_of(result, list)
 
-  var origins = Map<Text, Int>(), length = 0
+  var origins = Map<Key, Int>(), length = 0
   origins[list.positions[0].key()] = 0
   for index, segment in list.segments {
     invariant length == cable_in(list.segments[..index])
@@ -72,7 +72,7 @@ fn Lookup.of(list: Route) -> Lookup {
     origins[list.positions[index + 1].key()] = length
   }
 
-  Lookup { length, origins, removed: Set.of(list.removed.map(name => unicode.name_key(name))) }
+  Lookup { length, origins, removed: Set.of(list.removed.map(name => key_of(name))) }
 }
 
 // `list` is the cable that was tested.
@@ -144,12 +144,10 @@ fn read_reading(row: Record, list: Route, lookup: Lookup) -> Reading {
 
   (from, to) = (row.cell(1), row.cell(2))
   for name in [from, to] {
-    if lookup.removed.has(unicode.name_key(name)) {
-      fail row.problem(report.removed_or_renamed(name))
-    }
+    if lookup.removed.has(key_of(name)) { fail row.problem(report.removed_or_renamed(name)) }
   }
 
-  origin = lookup.origins.get(unicode.name_key(from))
+  origin = lookup.origins.get(key_of(from))
     else fail row.problem("the list has no position named \"{from}\"")
   toward = list.shore_named(to) else fail row.problem(report.not_a_shore(list, to))
   if list.shore_named(from) == toward {

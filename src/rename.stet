@@ -1,7 +1,8 @@
 // Gives one of a list's positions a new name.
 import unicode
 import ./fault
-import ./position { Name, Position }
+import ./names { Name, key_of }
+import ./position { Position }
 import ./route { Route, Shore }
 import ./splice { Repair }
 
@@ -15,10 +16,10 @@ pub type Refusal =
   | new_name_in_use(Text)
   | new_name_removed(Text)
 
-spec fn is_named(named: Position, name: Str) -> Bool { named.key() == unicode.name_key(name) }
+spec fn is_named(named: Position, name: Str) -> Bool { named.key() == key_of(name) }
 
 spec fn was_removed(list: Route, name: Str) -> Bool {
-  any removed in list.removed { unicode.name_key(removed) == unicode.name_key(name) }
+  any removed in list.removed { key_of(removed) == key_of(name) }
 }
 
 // The position at `index` has the name, and is otherwise as it was, down to the cells that are
@@ -83,13 +84,13 @@ pub fn apply(list: Route, old_name: Str, new_name: Str) -> Renamed {
 }
 
 fn index_of(list: Route, name: Str) -> Int? {
-  key = unicode.name_key(name)
+  key = key_of(name)
   list.positions.find_where(position => position.key() == key)
 }
 
 fn is_removed(list: Route, name: Str) -> Bool {
-  key = unicode.name_key(name)
-  list.removed.any(removed => unicode.name_key(removed) == key)
+  key = key_of(name)
+  list.removed.any(removed => key_of(removed) == key)
 }
 
 fn with_name(list: Route, index: Size, name: Name) -> Route {
@@ -103,8 +104,8 @@ fn with_name(list: Route, index: Size, name: Name) -> Route {
 
   // Only its names stop a repair from going in again, so one that's given up has to be remembered.
   // A shore never came from a repair.
-  if 0 < index < list.segments.size and original.key() != unicode.name_key(name) {
-    removed.push(original.bare_name())
+  if 0 < index < list.segments.size and original.key() != key_of(name) {
+    removed.push(names.trimmed(original.name))
   }
 
   // These are why the revised list passes `check`.
@@ -126,7 +127,7 @@ pub proof fn moves_nothing(list: Route, old_name: Str, new_name: Str, shore: Sho
 // The new name, however it's typed, finds that position and no other, and isn't taken for a removed
 // one. If the position is a shore, it chooses that shore.
 pub proof fn is_known_by_new_name(list: Route, old_name: Str, new_name: Str, typed: Str) {
-  require unicode.name_key(typed) == unicode.name_key(unicode.trim(new_name))
+  require key_of(typed) == key_of(unicode.trim(new_name))
   claim if apply(list, old_name, new_name) returns Renamed { revised, index } {
     (every i, named in revised.positions { is_named(named, typed) == (i == index) })
       and not was_removed(revised, typed)

@@ -1,7 +1,7 @@
 // A cable as its list describes it: positions on the seabed, and the segments between them.
-import unicode
 import ./earth { Place }
-import ./position { Name, Position }
+import ./names { Name, key_of }
+import ./position { Position }
 import ./records
 
 // This is 25 times round the earth. It's only here so that lengths add up without overflow.
@@ -48,16 +48,14 @@ pub spec fn has_unique_names(positions: [Position]) -> Bool {
 
 pub spec fn are_distinct(names: [Name]) -> Bool {
   every later in 0..names.size {
-    every earlier in 0..later {
-      unicode.name_key(names[earlier]) != unicode.name_key(names[later])
-    }
+    every earlier in 0..later { key_of(names[earlier]) != key_of(names[later]) }
   }
 }
 
 // No position has one of the names.
 pub spec fn are_unused(names: [Name], positions: [Position]) -> Bool {
   every name in names {
-    every position in positions { position.key() != unicode.name_key(name) }
+    every position in positions { position.key() != key_of(name) }
   }
 }
 
@@ -136,10 +134,10 @@ pub fn Route.shore(self, shore: Shore) -> read Position {
 
 pub fn Route.shore_named(self, name: Str) -> Shore? {
   // A distance is never measured from the wrong end.
-  claim (result == :first) == (unicode.name_key(name) == @positions[0].key())
-  claim (result == :last) == (unicode.name_key(name) == @positions[@positions.size - 1].key())
+  claim (result == :first) == (key_of(name) == @positions[0].key())
+  claim (result == :last) == (key_of(name) == @positions[@positions.size - 1].key())
 
-  key = unicode.name_key(name)
+  key = key_of(name)
   if @shore(:first).key() == key {
     :first
   } else if @shore(:last).key() == key {

@@ -3,7 +3,8 @@ part proofs/splice, proofs/faults
 
 import unicode
 import ./earth
-import ./position { Name, Position }
+import ./names { Name, key_of }
+import ./position { Position }
 import ./route { CableMeters, Route, Segment, Shore, cable_in }
 
 // The stretch that's cut out, in meters of the old cable from one shore.
@@ -134,12 +135,12 @@ spec fn removes_cut(list: Route, cut: Cut, spliced: Spliced) -> Bool {
   }
 }
 
-// The names are the earlier ones, and then each position's, without the spaces around it.
-spec fn adds_names(names: [Name], earlier: [Name], positions: [Position]) -> Bool {
-  names.size == earlier.size + positions.size
-    and names[..earlier.size] == earlier
+// `all` has the earlier names, and then each position's, without the spaces around it.
+spec fn adds_names(all: [Name], earlier: [Name], positions: [Position]) -> Bool {
+  all.size == earlier.size + positions.size
+    and all[..earlier.size] == earlier
     and every index, position in positions {
-      names[earlier.size + index] == unicode.trim(position.name)
+      all[earlier.size + index] == unicode.trim(position.name)
     }
 }
 
@@ -149,7 +150,7 @@ spec fn has_name(list: Route, named: Position) -> Bool {
 
 // The name is that of one of the list's positions, or of one that's been removed from it.
 pub spec fn knows_name(list: Route, named: Position) -> Bool {
-  has_name(list, named) or any name in list.removed { unicode.name_key(name) == named.key() }
+  has_name(list, named) or any name in list.removed { key_of(name) == named.key() }
 }
 
 spec fn has_new_names(laid: Route, list: Route) -> Bool {
@@ -299,7 +300,7 @@ pub fn is_applied_once(list: Route, repair: Repair, later: [Repair]) -> Bool {
 fn removed_name(list: Route, laid: Route) -> Text? {
   claim (result is none) == route.are_unused(list.removed, laid.positions)
 
-  removed = Set.of(list.removed.map(name => unicode.name_key(name)))
+  removed = Set.of(list.removed.map(name => key_of(name)))
   laid.positions.first_where(position => removed.has(position.key()))?.name
 }
 
@@ -362,10 +363,10 @@ fn replace_stretch(list: Route, start: Int, end: Int, laid: Route) -> Spliced {
   proof earth.same_both_ways(list.positions[far.segment + 1].place, laid.shore(:last).place)
 
   removed = list.positions[near.segment + 1..far.segment + 1]
-  names = with_names_of(list.removed, removed)
+  remembered = with_names_of(list.removed, removed)
 
   // These are why the revised list passes `check`.
-  proof removed_stay_unique(list, laid, near.segment, far.segment, names)
+  proof removed_stay_unique(list, laid, near.segment, far.segment, remembered)
   proof names_stay_unique(list, laid, near.segment, far.segment)
   proof stays_charted(list, laid, near.segment, far.segment, near_stub, far_stub)
   revised = Route(
@@ -375,7 +376,7 @@ fn replace_stretch(list: Route, start: Int, end: Int, laid: Route) -> Spliced {
       + laid.segments
       + [far_stub]
       + list.segments[far.segment + 1..],
-    names,
+    remembered,
   )
 
   proof same_tail(list, revised, far.segment + 1, cable_in(list.segments) - end)
@@ -385,14 +386,14 @@ fn replace_stretch(list: Route, start: Int, end: Int, laid: Route) -> Spliced {
 fn with_names_of(earlier: [Name], positions: [Position]) -> List<Name> {
   claim adds_names(result, earlier, positions)
 
-  var names = copy earlier
+  var all = copy earlier
   for index, position in positions {
-    invariant adds_names(names, earlier, positions[..index])
+    invariant adds_names(all, earlier, positions[..index])
 
-    names.push(position.bare_name())
+    all.push(names.trimmed(position.name))
   }
 
-  names
+  all
 }
 
 // Returns what's left of a segment that was cut. The ship lifts the cut end and lays it down at the

@@ -21,19 +21,19 @@ proof fn names_stay_unique(list: Route, laid: Route, near: Int, far: Int) {
   )
 }
 
-proof fn removed_stay_unique(list: Route, laid: Route, near: Int, far: Int, names: [Name]) {
+proof fn removed_stay_unique(list: Route, laid: Route, near: Int, far: Int, removed: [Name]) {
   require 0 <= near <= far < list.segments.size and has_new_names(laid, list)
   require route.are_unused(list.removed, laid.positions)
-  require adds_names(names, list.removed, list.positions[near + 1..far + 1])
-  claim route.are_distinct(names)
+  require adds_names(removed, list.removed, list.positions[near + 1..far + 1])
+  claim route.are_distinct(removed)
   claim route.are_unused(
-    names,
+    removed,
     list.positions[..near + 1] + laid.positions + list.positions[far + 1..],
   )
 
   spec earlier = list.removed.size
-  prove every i in earlier..names.size {
-    unicode.name_key(names[i]) == list.positions[near + 1 + i - earlier].key()
+  prove every i in earlier..removed.size {
+    key_of(removed[i]) == list.positions[near + 1 + i - earlier].key()
   }
 }
 
