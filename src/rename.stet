@@ -71,11 +71,12 @@ pub fn apply(list: Route, old_name: Str, new_name: Str) -> Renamed {
       and is_renamed(list, result.revised, result.index, unicode.trim(new_name))
   }
 
-  if is_removed(list, old_name) { fail Refusal.old_name_removed(old_name) }
+  removed = list.removed_keys()
+  if removed.has(key_of(old_name)) { fail Refusal.old_name_removed(old_name) }
   index = index_of(list, old_name) else fail Refusal.no_position(old_name)
 
   name = Name.of(Text(unicode.trim(new_name))) else fail Refusal.not_a_name
-  if is_removed(list, name) { fail Refusal.new_name_removed(name) }
+  if removed.has(key_of(name)) { fail Refusal.new_name_removed(name) }
   if index_of(list, name) is some(other) and other != index {
     fail Refusal.new_name_in_use(list.positions[other].name)
   }
@@ -86,11 +87,6 @@ pub fn apply(list: Route, old_name: Str, new_name: Str) -> Renamed {
 fn index_of(list: Route, name: Str) -> Int? {
   key = key_of(name)
   list.positions.find_where(position => position.key() == key)
-}
-
-fn is_removed(list: Route, name: Str) -> Bool {
-  key = key_of(name)
-  list.removed.any(removed => key_of(removed) == key)
 }
 
 fn with_name(list: Route, index: Size, name: Name) -> Route {

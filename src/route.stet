@@ -1,6 +1,6 @@
 // A cable as its list describes it: positions on the seabed, and the segments between them.
 import ./earth { Place }
-import ./names { Name, key_of }
+import ./names { Key, Name, key_of }
 import ./position { Position }
 import ./records
 
@@ -21,10 +21,10 @@ pub data Segment { route: RouteMeters, cable: CableMeters, notes: Notes } where 
 pub type Route {
   pub readonly positions: List<Position>,
   pub readonly segments: List<Segment>,
-  // The positions that repairs have taken out, with the earliest repair's first.
+  // The names that repairs have taken out or renames have replaced, with the earliest first.
   pub readonly removed: List<Name>,
 } where segments.size >= 1 and positions.size == segments.size + 1
-  // Every list passes the checks of a file, whether it was read or spliced.
+  // Every list passes the checks of a file, whether it was read, spliced or renamed.
   claim has_unique_names(@positions)
   claim are_distinct(@removed) and are_unused(@removed, @positions)
   claim is_charted(@positions, @segments)
@@ -121,6 +121,15 @@ pub fn charted_segment(from: Place, to: Place, cable: CableMeters, notes: Notes)
   charted = earth.distance(from, to)
   route = RouteMeters(min(charted, cable))
   if agrees_with_chart(route, charted) { Segment { route, cable, notes } } else { none }
+}
+
+// A name is a removed one if this has its key.
+pub fn Route.removed_keys(self) -> Set<Key> {
+  claim every key: Key {
+    result.has(key) == any name in @removed { key_of(name) == key }
+  }
+
+  Set.of(@removed.map(name => key_of(name)))
 }
 
 pub type Shore = first | last

@@ -300,7 +300,7 @@ pub fn is_applied_once(list: Route, repair: Repair, later: [Repair]) -> Bool {
 fn removed_name(list: Route, laid: Route) -> Text? {
   claim (result is none) == route.are_unused(list.removed, laid.positions)
 
-  removed = Set.of(list.removed.map(name => key_of(name)))
+  removed = list.removed_keys()
   laid.positions.first_where(position => removed.has(position.key()))?.name
 }
 
