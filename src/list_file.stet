@@ -289,11 +289,11 @@ fn read_removed(rows: [Record], edit problems: List<Problem>) -> (List<Name>, Ma
     {
       if not is_blank_from(row.cells, 2) { fail row.problem("expected only removed,NAME") }
 
-      if not names.is_valid(row.cell(1)) { fail row.problem(position.needs_name) }
+      if not names.is_valid(row.cell(1)) { fail row.problem(names.invalid) }
 
       name = names.trimmed(row.cell(1))
       if lines_by_name.get(key_of(name)) is some(line) {
-        fail row.problem(name_is_used(name, line))
+        fail row.problem(names.repeated(name, line))
       }
 
       lines_by_name[key_of(name)] = row.line
@@ -311,8 +311,6 @@ spec fn has_keys_of(lines_by_name: Map<Key, Int>, names: [Name]) -> Bool {
     any name in names { key_of(name) == key }
   }
 }
-
-fn name_is_used(name: Str, line: Int) -> Text { "the name {name} is already used on line {line}" }
 
 // `removed` has the line of each removed name by its key. `earlier` has the mistakes in the cells
 // above these rows, which are reported with their own.
@@ -380,7 +378,7 @@ fn read_cells(
         position = Position.read(row)
         key = position.key()
         if (lines_by_name.get(key) else removed.get(key)) is some(line) {
-          fail row.problem(name_is_used(position.name, line))
+          fail row.problem(names.repeated(position.name, line))
         }
 
         lines_by_name[key] = row.line

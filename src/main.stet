@@ -4,6 +4,7 @@ import io
 import system
 import ./fault
 import ./list_file
+import ./names
 import ./readings_file
 import ./records
 import ./rename
@@ -122,8 +123,8 @@ fn print_report(text: Str, inputs: [cli.File]) {
 
 fn locate(source: cli.File, shore_name: Str, distance: Int) {
   list = read_list(source)
-  shore =
-    list.shore_named(shore_name) else fail Failure.refused(report.not_a_shore(list, shore_name))
+  shore = list.shore_named(shore_name)
+    else fail Failure.refused(names.not_a_shore(shore_name, list.shore_names()))
   found = fault.locate(list, shore, distance)
     else fail Failure.refused(report.off_the_cable(list, distance))
   print_report(report.estimate(list, shore, distance, found), [source])

@@ -25,3 +25,20 @@ pub type Key = Text
 // `name_key` ignores the spaces too, but proofs can't see that, and need to know that a name keeps
 // its key once it's trimmed.
 pub fn key_of(name: Str) -> Key { unicode.name_key(unicode.trim(name)) }
+
+pub const invalid = "a position needs a name, with no control characters"
+
+pub fn repeated(name: Str, line: Int) -> Text { "the name {name} is already used on line {line}" }
+
+pub fn unknown(name: Str) -> Text { "the list has no position named \"{name}\"" }
+
+pub fn in_use(name: Str) -> Text { "the list already has a position named {name}" }
+
+// A list doesn't say why it has a removed name.
+pub fn removed_or_renamed(name: Str) -> Text {
+  "a position named {name} was removed from the list, or renamed"
+}
+
+pub fn not_a_shore(name: Str, shores: (Str, Str)) -> Text {
+  "\"{name}\" isn't a shore of this cable, which runs from {shores.0} to {shores.1}"
+}

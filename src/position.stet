@@ -44,7 +44,7 @@ pub fn Position.read(row: Record) -> Position {
   }
 
   name = row.cell(1)
-  if not names.is_valid(name) { fail row.problem(needs_name) }
+  if not names.is_valid(name) { fail row.problem(names.invalid) }
   latitude = latitude_in(row.cells)
     else fail row.problem("latitude must be decimal degrees from -90 to 90, not \"{row.cell(2)}\"")
   if has_decimal_comma(row.cells) {
@@ -58,8 +58,6 @@ pub fn Position.read(row: Record) -> Position {
   if hides_record(row.cells) { fail row.problem(records.runaway_note) }
   Position { name, place: Place { latitude, longitude }, cells: row.cells }
 }
-
-pub const needs_name = "a position needs a name, with no control characters"
 
 fn latitude_in(cells: [Text]) -> Latitude? { Latitude.of(try read_degrees(cell_at(cells, 2))) }
 

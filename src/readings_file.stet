@@ -4,7 +4,6 @@ part proofs/readings_file
 import ./names { Key, key_of }
 import ./reading { Excess, Meters, Percent, Reading }
 import ./records { Invalid, Problem, Record, cell_at, is_blank_from, kind_of, meters_in }
-import ./report
 import ./route { Route, cable_in }
 import ./search { Sighting }
 
@@ -144,12 +143,11 @@ fn read_reading(row: Record, list: Route, lookup: Lookup) -> Reading {
 
   (from, to) = (row.cell(1), row.cell(2))
   for name in [from, to] {
-    if lookup.removed.has(key_of(name)) { fail row.problem(report.removed_or_renamed(name)) }
+    if lookup.removed.has(key_of(name)) { fail row.problem(names.removed_or_renamed(name)) }
   }
 
-  origin = lookup.origins.get(key_of(from))
-    else fail row.problem("the list has no position named \"{from}\"")
-  toward = list.shore_named(to) else fail row.problem(report.not_a_shore(list, to))
+  origin = lookup.origins.get(key_of(from)) else fail row.problem(names.unknown(from))
+  toward = list.shore_named(to) else fail row.problem(names.not_a_shore(to, list.shore_names()))
   if list.shore_named(from) == toward {
     fail row.problem("a reading from {from} has to be toward the other shore")
   }

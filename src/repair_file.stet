@@ -1,7 +1,7 @@
 // Reads a repair: a cut record, and then the joints and new cable in the same form as a list.
 import ./list_file
+import ./names
 import ./records { Invalid, Problem, Record, meters_in }
-import ./report
 import ./route { Route }
 import ./splice { Cut, Repair }
 
@@ -38,7 +38,8 @@ fn read_cut(row: Record, list: Route) -> Cut {
     fail row.problem("expected only {cut_form}, with no commas in the numbers")
   }
 
-  shore = list.shore_named(row.cell(1)) else fail row.problem(report.not_a_shore(list, row.cell(1)))
+  shore = list.shore_named(row.cell(1))
+    else fail row.problem(names.not_a_shore(row.cell(1), list.shore_names()))
   (start, end) = (row.meters(2, "the cut's start"), row.meters(3, "the cut's end"))
   if start > end {
     fail row.problem("the cut starts at {start} m, which is after its end, {end} m")

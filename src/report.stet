@@ -2,6 +2,7 @@
 import unicode
 import ./earth
 import ./fault { Estimate }
+import ./names
 import ./position { Position }
 import ./reading { Stretch }
 import ./rename { Renamed }
@@ -23,10 +24,6 @@ pub fn summary(list: Route) -> Text {
 fn share_of_route(slack: Int, distance: Int) -> Text {
   if distance == 0 { return "" }
   " ({(100.0 * F64(slack) / F64(distance)).to_fixed(2)}%)"
-}
-
-pub fn not_a_shore(list: Route, name: Str) -> Text {
-  "\"{name}\" isn't a shore of this cable, which runs from {list.shore(:first).name} to {list.shore(:last).name}"
 }
 
 pub fn off_the_cable(list: Route, distance: Int) -> Text {
@@ -111,17 +108,11 @@ pub fn conflict(list: Route, reason: Conflict) -> Text {
 
 fn extent(stretch: Stretch) -> Text { "{stretch.start} m to {stretch.end} m" }
 
-// A list doesn't say why it has a removed name.
-pub fn removed_or_renamed(name: Str) -> Text {
-  "a position named {name} was removed from the list, or renamed"
-}
-
 pub fn refusal(list: Route, repair: Repair, reason: Refusal) -> Text {
   match reason {
     :past_the_shore => off_the_cable(list, repair.cut.end)
-    :name_removed(name) => "{removed_or_renamed(name)}. Has this repair been applied?"
-    :name_in_use(name) =>
-      "the list already has a position named {name}. Has this repair been applied?"
+    :name_removed(name) => "{names.removed_or_renamed(name)}. Has this repair been applied?"
+    :name_in_use(name) => "{names.in_use(name)}. Has this repair been applied?"
     :out_of_reach(kept, joint, cable) => {
       apart = earth.distance(kept.place, joint.place)
       "{joint.name} is {apart} m from {kept.name}, but the cut leaves {cable} m of cable between them"
@@ -135,8 +126,8 @@ pub fn changes(list: Route, repair: Repair, spliced: Spliced) -> Text {
   var text = """
     cable length: {list.cable_length()} m - {removed} m removed + {inserted} m inserted = {revised.cable_length()} m
     route distance: was {list.route_distance()} m, now {revised.route_distance()} m
-    positions removed: {names(spliced.removed)}
-    positions inserted: {names(repair.laid.positions)}
+    positions removed: {names_of(spliced.removed)}
+    positions inserted: {names_of(repair.laid.positions)}
     """
   if inserted <= removed {
     text.add("\nwarning: this repair adds no cable, so check its lengths")
@@ -145,17 +136,17 @@ pub fn changes(list: Route, repair: Repair, spliced: Spliced) -> Text {
   text
 }
 
-fn names(positions: [Position]) -> Text {
+fn names_of(positions: [Position]) -> Text {
   if positions.is_empty() { "none" } else { positions.map(position => position.name).join(", ") }
 }
 
 pub fn rename_refusal(reason: rename.Refusal) -> Text {
   match reason {
-    :no_position(name) => "the list has no position named \"{name}\""
-    :old_name_removed(name) => removed_or_renamed(name)
-    :not_a_name => position.needs_name
-    :new_name_in_use(name) => "the list already has a position named {name}"
-    :new_name_removed(name) => "{removed_or_renamed(name)}, so that name can't be used again"
+    :no_position(name) => names.unknown(name)
+    :old_name_removed(name) => names.removed_or_renamed(name)
+    :not_a_name => names.invalid
+    :new_name_in_use(name) => names.in_use(name)
+    :new_name_removed(name) => "{names.removed_or_renamed(name)}, so that name can't be used again"
   }
 }
 

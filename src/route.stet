@@ -141,6 +141,8 @@ pub fn Route.shore(self, shore: Shore) -> read Position {
   }
 }
 
+pub fn Route.shore_names(self) -> (Str, Str) { (@shore(:first).name, @shore(:last).name) }
+
 pub fn Route.shore_named(self, name: Str) -> Shore? {
   // A distance is never measured from the wrong end.
   claim (result == :first) == (key_of(name) == @positions[0].key())
