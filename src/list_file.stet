@@ -1,9 +1,12 @@
-// Reads, checks and writes a route position list. README.md describes the format.
+// Reads and checks a route position list. README.md describes the format.
 part proofs/list_file
 
-import csv
-import unicode
 import ./earth
+import ./list_format {
+  alternates, cable_row_of, describes, describes_cable, describes_segment, ends_in_longitude,
+  has_comma_in_cable, is_written, row_of, states_removed,
+}
+import ./list_writer
 import ./names { Key, Name, key_of }
 import ./position { Position }
 import ./records { Invalid, Problem, Record, cell_at, is_blank_from, kind_of, meters_in }
@@ -11,57 +14,6 @@ import ./route { CableMeters, Notes, Route, RouteMeters, Segment, cable_in }
 
 // A segment as it's written, before it has been checked against the positions at its ends.
 data StatedSegment { route: RouteMeters?, cable: CableMeters, notes: Notes }
-
-// The records say just what the list does: any length, then the removed names, and then the cable.
-pub spec fn describes(rows: [Record], list: Route) -> Bool {
-  has_length = rows.size > 0 and kind_of(rows[0].cells) == "length"
-  first = if has_length { 1 } else { 0 }
-  start = first + list.removed.size
-  start <= rows.size
-    and (not has_length or states_length(rows[0].cells, cable_in(list.segments)))
-    and states_removed(rows[first..start], list.removed)
-    and describes_cable(rows[start..], list)
-    and not ends_in_longitude(rows[rows.size - 1])
-}
-
-spec fn states_removed(rows: [Record], removed: [Name]) -> Bool {
-  rows.size == removed.size and every i, row in rows {
-    kind_of(row.cells) == "removed"
-      and names.is_valid(cell_at(row.cells, 1))
-      and unicode.trim(cell_at(row.cells, 1)) == removed[i]
-      and is_blank_from(row.cells, 2)
-  }
-}
-
-spec fn states_length(cells: [Text], meters: Int) -> Bool {
-  meters_in(cells, 1) == meters and is_blank_from(cells, 2)
-}
-
-spec fn describes_cable(rows: [Record], list: Route) -> Bool {
-  alternates(rows)
-    and rows.size == 2 * list.segments.size + 1
-    and (every i in 0..list.positions.size { rows[2 * i].cells == list.positions[i].cells })
-    and every i in 0..list.segments.size {
-      describes_segment(
-        rows[2 * i + 1].cells,
-        list.segments[i],
-        list.positions[i],
-        list.positions[i + 1],
-      )
-    }
-}
-
-spec fn describes_segment(cells: [Text], segment: Segment, from: Position, to: Position) -> Bool {
-  cells.size >= 3
-    and meters_in(cells, 2) == Int(segment.cable)
-    and cells[3..] == segment.notes
-    and not has_comma_in_cable(cells)
-    and if cell_at(cells, 1).is_empty() {
-      Int(segment.route) == min(earth.distance(from.place, to.place), segment.cable)
-    } else {
-      meters_in(cells, 1) == Int(segment.route)
-    }
-}
 
 spec fn is_stated(cells: [Text], stated: StatedSegment) -> Bool {
   cells.size >= 3
@@ -90,106 +42,12 @@ pub fn read(bytes: [u8]) -> Route {
   from_records(rows)
 }
 
-// The bytes are the list as CSV, beginning with its length, and with its last line ended.
-pub spec fn is_written(bytes: [u8], list: Route) -> Bool {
-  table = records.table_in(bytes)
-  records.is_plain(bytes)
-    and bytes.ends_with("\n")
-    and cable_in(list.segments) <= Int.max_value()
-    and table.size == row_count(list)
-    and every i in 0..table.size { records.are_same(row_of(list, i), table[i]) }
-}
-
-spec fn row_count(list: Route) -> Int { list.removed.size + 2 * list.segments.size + 2 }
-
-spec fn rows_of(list: Route) -> List<List<Text>> {
-  range_list(0, row_count(list)).map(index => row_of(list, index))
-}
-
-spec fn row_of(list: Route, index: Int) -> List<Text> {
-  if index == 0 {
-    ["length", "{cable_in(list.segments)}"]
-  } else if list.removed.get(index - 1) is some(name) {
-    ["removed", name]
-  } else {
-    cable_row_of(list, index - 1 - list.removed.size)
-  }
-}
-
-spec fn cable_row_of(list: Route, index: Int) -> List<Text> {
-  if index % 2 == 0 {
-    if list.positions.get(index / 2) is some(position) { position.cells } else { [] }
-  } else {
-    if list.segments.get(index / 2) is some(segment) {
-      ["segment", "{segment.route}", "{segment.cable}"] + segment.notes
-    } else {
-      []
-    }
-  }
-}
-
-pub fn write(list: Route) -> Text {
-  claim is_written(result, list)
-
-  spec rows = rows_of(list)
-  var writer = csv.Writer.for_programs(',', line_ending: :lf)
-  spec empty = writer
-  writer.write_row(["length", "{list.cable_length()}"])
-  proof csv.written_table_grows(writer.pending_text(), "", rows, 0, empty)
-  for index, name in list.removed {
-    invariant not writer.escapes_formulas() and writer.separator_byte() == ','
-    invariant csv.is_written_table(writer.pending_text(), rows[..index + 1], ',', false)
-
-    spec before = writer
-    writer.write_row(["removed", name])
-    proof csv.written_table_grows(
-      writer.pending_text(),
-      before.pending_text(),
-      rows,
-      index + 1,
-      before,
-    )
-  }
-
-  spec start = 1 + list.removed.size
-  spec headed = writer
-  writer.write_row(list.positions[0].cells)
-  proof csv.written_table_grows(writer.pending_text(), headed.pending_text(), rows, start, headed)
-  for index, segment in list.segments {
-    invariant not writer.escapes_formulas() and writer.separator_byte() == ','
-    invariant csv.is_written_table(writer.pending_text(), rows[..start + 2 * index + 1], ',', false)
-
-    cells: List<Text> = ["segment", "{segment.route}", "{segment.cable}"]
-    spec first = writer
-    writer.write_row(cells + segment.notes)
-    proof csv.written_table_grows(
-      writer.pending_text(),
-      first.pending_text(),
-      rows,
-      start + 2 * index + 1,
-      first,
-    )
-    spec second = writer
-    writer.write_row(list.positions[index + 1].cells)
-    proof csv.written_table_grows(
-      writer.pending_text(),
-      second.pending_text(),
-      rows,
-      start + 2 * index + 2,
-      second,
-    )
-  }
-
-  proof written_table_is_list(writer.pending_text(), list)
-  writer.take_text()
-}
-
 // Whatever list is written passes `check`, and reads back as the same list. This isn't a lemma,
 // because a lemma would have to show that reading can't run out of memory.
 pub fn reads_back(list: Route) -> Bool {
   claim succeeds and result
 
-  read(write(list)) == list
+  read(list_writer.write(list)) == list
 }
 
 // Each stage reports all that it finds, and runs only if the one before it found nothing.
@@ -243,11 +101,6 @@ pub fn from_records(rows: [Record]) -> Route {
   }
 
   list
-}
-
-// A longitude that has lost digits is still a longitude, and a stated length can't give it away.
-fn ends_in_longitude(row: Record) -> Bool {
-  not row.has_line_ending and row.kind() == "position" and row.cells.size == 4
 }
 
 fn read_length(row: Record) -> Int {
@@ -438,13 +291,6 @@ fn check_segments(rows: [Record], stated: [StatedSegment], positions: [Position]
   segments
 }
 
-// Positions and segments take turns, from one position to another.
-spec fn alternates(rows: [Record]) -> Bool {
-  rows.size >= 3 and rows.size % 2 == 1 and every index, row in rows {
-    kind_of(row.cells) == if index % 2 == 0 { "position" } else { "segment" }
-  }
-}
-
 fn check_alternation(rows: [Record]) {
   claim succeeds == alternates(rows)
 
@@ -496,16 +342,6 @@ fn with_runaway_notes(disorder: Invalid, rows: [Record]) -> Invalid {
 
 spec fn fits(meters: Int?) -> Bool {
   meters is some(length) and length <= route.max_segment_meters
-}
-
-// `segment,,2,300` is likelier to mean 2,300 m than 2 m with the note 300.
-fn has_comma_in_cable(cells: [Text]) -> Bool {
-  (cable, next) = (cell_at(cells, 2), cell_at(cells, 3))
-  cell_at(cells, 1).is_empty()
-    and 1 <= cable.size <= 2
-    and next.size == 3
-    and cable.parse_digits(10) is not none
-    and next.parse_digits(10) is not none
 }
 
 fn read_segment(row: Record) -> StatedSegment {

@@ -1,4 +1,5 @@
 import ./earth { Place }
+import ./list_writer { write }
 import ./samples { Stretch, list_of }
 
 // These two are 1,113 m apart.

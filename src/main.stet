@@ -4,6 +4,7 @@ import io
 import system
 import ./fault
 import ./list_file
+import ./list_writer
 import ./names
 import ./readings_file
 import ./records
@@ -155,7 +156,7 @@ fn write_list(list: Route, out: Path?, inputs: [cli.File]) {
   }
 
   protect_inputs(inputs, out)
-  io.save_or_print(out, add => add(list_file.write(list)))
+  io.save_or_print(out, add => add(list_writer.write(list)))
 }
 
 fn apply_repair(list_source: cli.File, repair_source: cli.File, out: Path?) {

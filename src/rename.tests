@@ -1,4 +1,5 @@
 import ./list_file
+import ./list_writer
 import ./repair_file
 import ./splice
 
@@ -15,7 +16,7 @@ const cable = """
   """
 
 fn after_rename(old_name: Str, new_name: Str) -> Text {
-  list_file.write(apply(list_file.read(cable), old_name, new_name).revised)
+  list_writer.write(apply(list_file.read(cable), old_name, new_name).revised)
 }
 
 test "only the name's cell changes, and the old name is remembered after the others" {
@@ -26,8 +27,9 @@ test "only the name's cell changes, and the old name is remembered after the oth
 test "a shore's old name isn't remembered, so it can be used again" {
   expect after_rename("west", "Bay") == cable.replace(" West ", "Bay")
   expect after_rename("east", "Bay") == cable.replace("East", "Bay")
-  expect list_file.write(apply(list_file.read(after_rename("east", "Bay")), "Bay", "East").revised)
-    == cable
+  expect list_writer.write(
+    apply(list_file.read(after_rename("east", "Bay")), "Bay", "East").revised
+  ) == cable
 }
 
 test "a name may change only in case, or not at all, and then nothing is remembered" {
@@ -71,7 +73,7 @@ test "any new name is refused, or reads back and finds its position" (name: Text
     return
   }
 
-  revised = list_file.read(list_file.write(renamed.revised))
+  revised = list_file.read(list_writer.write(renamed.revised))
   expect revised == renamed.revised and revised.positions[renamed.index].name == unicode.trim(name)
   expect apply(revised, name, name) == renamed
 }

@@ -1,5 +1,6 @@
 // Reads a repair: a cut record, and then the joints and new cable in the same form as a list.
 import ./list_file
+import ./list_format
 import ./names
 import ./records { Invalid, Problem, Record, meters_in }
 import ./route { Route }
@@ -17,7 +18,7 @@ fn from_records(rows: [Record], list: Route) -> Repair {
       and list.shore_named(rows[0].cell(1)) == result.cut.shore
       and meters_in(rows[0].cells, 2) == result.cut.start
       and meters_in(rows[0].cells, 3) == result.cut.end
-      and list_file.describes(rows[1..], result.laid)
+      and list_format.describes(rows[1..], result.laid)
       and result.laid.removed.is_empty()
   }
 

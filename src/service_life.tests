@@ -4,6 +4,7 @@
 import ./earth { Degrees, Latitude, Longitude, Place }
 import ./fault
 import ./list_file
+import ./list_writer
 import ./rename
 import ./repair_file
 import ./route { Route, Shore }
@@ -209,7 +210,7 @@ fn follow_renaming(
     removed.push(names[index])
   }
 
-  written = list_file.write(rename.apply(list, names[index].lower_ascii(), name).revised)
+  written = list_writer.write(rename.apply(list, names[index].lower_ascii(), name).revised)
   expect written == model.csv(removed)
   revised = list_file.read(written)
   expect_faults_on(revised, model)
@@ -254,7 +255,7 @@ fn follow(sea: Sea, legs: [Leg], jobs: [Job]) -> Int {
 
     model = expected.seen_from(job.shore)
     for mark in lost { removed.push(mark.name) }
-    written = list_file.write(spliced.revised)
+    written = list_writer.write(spliced.revised)
     expect written == model.csv(removed)
     list = list_file.read(written)
     expect list == spliced.revised

@@ -1,5 +1,6 @@
 import ./fault
 import ./list_file
+import ./list_writer
 import ./samples { Few, Stretch, list_of }
 
 // P0 to P3, with 357 m of cable on each 333 m of route.
@@ -156,6 +157,6 @@ test "matches cutting the cable a meter at a time" (
   spliced = apply(list, repair)
   expect unrolled(spliced.revised) == expected
   expect spliced.removed.map(position => "at {position.name}") == lost
-  expect list_file.read(list_file.write(spliced.revised)) == spliced.revised
+  expect list_file.read(list_writer.write(spliced.revised)) == spliced.revised
   expect apply(spliced.revised, repair) fails :name_in_use("X")
 }
