@@ -6,6 +6,7 @@ import ./list_format {
   alternates, cable_row_of, describes, describes_cable, describes_segment, ends_in_longitude,
   has_comma_in_cable, is_written, row_of, states_removed,
 }
+import ./list_order
 import ./list_writer
 import ./names { Key, Name, key_of }
 import ./position { Position }
@@ -50,7 +51,8 @@ pub fn reads_back(list: Route) -> Bool {
   read(list_writer.write(list)) == list
 }
 
-// Each stage reports all that it finds, and runs only if the one before it found nothing.
+// Each stage fails with all the mistakes that it finds, so the later ones run only if it found
+// none.
 pub fn from_records(rows: [Record]) -> Route {
   // Records are accepted if and only if they describe a sound list, and then that's the result.
   claim if succeeds { describes(rows, result) }
@@ -65,42 +67,38 @@ pub fn from_records(rows: [Record]) -> Route {
     }
   }
 
+  check_ending(rows)
+  sections = list_order.check(rows)
+
+  var problems = List<Problem>(), length: Int? = none
+  if sections.length is some(row) {
+    { length = read_length(row) } catch problem { problems.push(problem) }
+  }
+
+  (removed, lines_by_name) = read_removed(sections.removed, edit problems)
+  (positions, stated) = read_cells(sections.cable, lines_by_name, problems)
+  segments = check_segments(sections.cable, stated, positions)
+  list = Route(positions, segments, removed)
+  if length is some(meters) { check_length(rows[0], meters, list) }
+  list
+}
+
+fn check_ending(rows: [Record]) {
   if rows.last() is some(last) and ends_in_longitude(last) {
     fail records.invalid(
       last.line,
       "the file ends in a longitude, so it may be cut short. If it's whole, end the line",
     )
   }
+}
 
-  has_length = rows.first() is some(row) and row.kind() == "length"
-  first = if has_length { 1 } else { 0 }
-  start = first + count_removed(rows[first..])
-  prove every list: Route {
-    if describes(rows, list) { start == first + list.removed.size }
-  } by {
-    if describes(rows, list) { removed_end_at_cable(rows[first..], list, start - first) }
-  }
-
-  body = rows[start..]
-  check_alternation(body) catch e { fail with_runaway_notes(e, body) }
-
-  var problems = List<Problem>(), length: Int? = none
-  if has_length {
-    { length = read_length(rows[0]) } catch problem { problems.push(problem) }
-  }
-
-  (removed, lines_by_name) = read_removed(rows[first..start], edit problems)
-  (positions, stated) = read_cells(body, lines_by_name, problems)
-  segments = check_segments(body, stated, positions)
-  list = Route(positions, segments, removed)
-  if length is some(meters) and meters != list.cable_length() {
+fn check_length(row: Record, stated: Int, list: Route) {
+  if stated != list.cable_length() {
     fail records.invalid(
-      rows[0].line,
-      "the length is {meters} m, but the segments have {list.cable_length()} m of cable",
+      row.line,
+      "the length is {stated} m, but the segments have {list.cable_length()} m of cable",
     )
   }
-
-  list
 }
 
 fn read_length(row: Record) -> Int {
@@ -109,10 +107,6 @@ fn read_length(row: Record) -> Int {
   }
 
   row.meters(1, "the length")
-}
-
-fn count_removed(rows: [Record]) -> Int {
-  rows.find_where(row => row.kind() != "removed") else rows.size
 }
 
 // Returns the names, and the line of each by its key.
@@ -289,55 +283,6 @@ fn check_segments(rows: [Record], stated: [StatedSegment], positions: [Position]
 
   if not problems.is_empty() { fail Invalid { problems } }
   segments
-}
-
-fn check_alternation(rows: [Record]) {
-  claim succeeds == alternates(rows)
-
-  var problems = List<Problem>(), previous = ""
-  for index, row in rows {
-    invariant if index > 0 { previous == kind_of(rows[index - 1].cells) } else { previous == "" }
-    invariant problems.is_empty() == every i in 0..index {
-      kind_of(rows[i].cells) == if i % 2 == 0 { "position" } else { "segment" }
-    }
-
-    kind = row.kind()
-    if kind == "length" {
-      problems.push(
-        row.problem("a length can only be a list's first record, or follow a repair's cut")
-      )
-    } else if kind == "removed" {
-      problems.push(row.problem("removed names go at the top of a list, after any length"))
-    } else if kind != "position" and kind != "segment" {
-      problems.push(row.problem("expected \"position\" or \"segment\", not \"{row.cell(0)}\""))
-    } else if kind == previous {
-      missing = if kind == "position" { "segment" } else { "position" }
-      problems.push(row.problem("a {missing} is missing before this {kind}"))
-    } else if kind == "segment" and index == 0 {
-      problems.push(row.problem("a position is missing before this segment"))
-    }
-
-    previous = kind
-  }
-
-  if rows.last() is some(row) and row.kind() == "segment" {
-    problems.push(row.problem("a position is missing after this segment"))
-  }
-
-  if not problems.is_empty() { fail Invalid { problems } }
-  if rows.size < 3 {
-    fail records.invalid(none, "expected at least two positions and a segment")
-  }
-}
-
-// Records can be out of order because a note has swallowed some, so any such note is reported too.
-fn with_runaway_notes(disorder: Invalid, rows: [Record]) -> Invalid {
-  notes = rows
-    .filter(row => records.hides_record(row.cells))
-    .map(row => row.problem(records.runaway_note))
-  Invalid {
-    problems: (notes + disorder.problems).sorted_by(problem => problem.line else Int.max_value()),
-  }
 }
 
 spec fn fits(meters: Int?) -> Bool {
