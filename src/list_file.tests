@@ -1,5 +1,8 @@
 import ./earth { Place }
 import ./list_writer { write }
+import ./names
+import ./records { Invalid }
+import ./route { Notes, Segment }
 import ./samples { Stretch, list_of }
 
 // These two are 1,113 m apart.
