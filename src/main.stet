@@ -61,11 +61,11 @@ fn read_bytes(file: cli.File) -> List<u8> {
   io.reader(file.path()).read_all() catch e { fail Failure.unreadable(e.unquoted()) }
 }
 
-fn read_list(file: cli.File) -> Route {
-  list_file.read(read_bytes(file)) catch records.Invalid(e) {
-    fail Failure.invalid(file.text(), e.problems)
-  }
+fn parse_file<T: Owned>(file: cli.File, parse: fn([u8]) -> T fails records.Invalid) -> T {
+  parse(read_bytes(file)) catch records.Invalid(e) { fail Failure.invalid(file.text(), e.problems) }
 }
+
+fn read_list(file: cli.File) -> Route { parse_file(file, list_file.read) }
 
 fn stdout_path() -> Path { "/dev/stdout" }
 
@@ -118,33 +118,27 @@ fn protect_inputs(inputs: [cli.File], out: Path?) {
 fn print_report(text: Str, inputs: [cli.File]) {
   claim before Console.print(_) { protect_inputs(inputs, none) returned _ }
 
-  protect_inputs(inputs, none) catch io.Error(e) { fail Failure.unwritten(e.unquoted()) }
+  protect_inputs(inputs, none)
   Console.print(text)
 }
 
-fn locate(source: cli.File, shore_name: Str, distance: Int) {
+fn locate(source: cli.File, shore_name: Str, distance: Int) -> Text {
   list = read_list(source)
   shore = list.shore_named(shore_name)
     else fail Failure.refused(names.not_a_shore(shore_name, list.shore_names()))
   found = fault.locate(list, shore, distance)
     else fail Failure.refused(report.off_the_cable(list, distance))
-  print_report(report.estimate(list, shore, distance, found), [source])
+  report.estimate(list, shore, distance, found)
 }
 
-fn find_faults(list_source: cli.File, readings_source: cli.File) {
-  // Both files are protected.
-  claim before print_report(_, inputs) { inputs == [list_source, readings_source] }
-
+fn find_faults(list_source: cli.File, readings_source: cli.File) -> Text {
   list = read_list(list_source)
-  sightings = readings_file.read(read_bytes(readings_source), list) catch records.Invalid(e) {
-    fail Failure.invalid(readings_source.text(), e.problems)
-  }
-
+  sightings = parse_file(readings_source, bytes => readings_file.read(bytes, list))
   faults = search.faults(sightings) catch reason {
     fail Failure.refused(report.conflict(list, reason))
   }
 
-  print_report(report.faults(list, faults), [list_source, readings_source])
+  report.faults(list, faults)
 }
 
 fn write_list(list: Route, out: Path?, inputs: [cli.File]) {
@@ -159,33 +153,26 @@ fn write_list(list: Route, out: Path?, inputs: [cli.File]) {
   io.save_or_print(out, add => add(list_writer.write(list)))
 }
 
-fn apply_repair(list_source: cli.File, repair_source: cli.File, out: Path?) {
-  // Nothing is written but the result of a repair that was accepted, and both files are protected.
-  claim before write_list(written, _, inputs) {
-    inputs == [list_source, repair_source]
-      and any splice.apply(_, _) returned spliced { written == spliced.revised }
+fn apply_repair(list_source: cli.File, repair_source: cli.File, out: Path?, inputs: [cli.File]) {
+  // Nothing is written but the result of a repair that was accepted.
+  claim before write_list(written, _, _) {
+    any splice.apply(_, _) returned spliced { written == spliced.revised }
   }
 
   list = read_list(list_source)
-  repair = repair_file.read(read_bytes(repair_source), list) catch records.Invalid(e) {
-    fail Failure.invalid(repair_source.text(), e.problems)
-  }
-
+  repair = parse_file(repair_source, bytes => repair_file.read(bytes, list))
   spliced = splice.apply(list, repair) catch reason {
     fail Failure.refused(report.refusal(list, repair, reason))
   }
 
-  write_list(spliced.revised, out, [list_source, repair_source]) catch io.Error(e) {
-    fail Failure.unwritten(e.unquoted())
-  }
-
+  write_list(spliced.revised, out, inputs)
   io.print_error(report.changes(list, repair, spliced))
 }
 
-fn rename_position(source: cli.File, old_name: Str, new_name: Str, out: Path?) {
-  // Nothing is written but the result of a rename that was accepted, and the list is protected.
-  claim before write_list(written, _, inputs) {
-    inputs == [source] and any rename.apply(_, from, to) returned renamed {
+fn rename_position(source: cli.File, old_name: Str, new_name: Str, out: Path?, inputs: [cli.File]) {
+  // Nothing is written but the result of a rename that was accepted.
+  claim before write_list(written, _, _) {
+    any rename.apply(_, from, to) returned renamed {
       from == old_name and to == new_name and written == renamed.revised
     }
   }
@@ -195,10 +182,7 @@ fn rename_position(source: cli.File, old_name: Str, new_name: Str, out: Path?) {
     fail Failure.refused(report.rename_refusal(reason))
   }
 
-  write_list(renamed.revised, out, [source]) catch io.Error(e) {
-    fail Failure.unwritten(e.unquoted())
-  }
-
+  write_list(renamed.revised, out, inputs)
   io.print_error(report.name_change(list, renamed))
 }
 
@@ -206,16 +190,24 @@ fn run(command: Command) {
   // Nothing is printed but by the two functions that protect the inputs.
   claim never uses Stdout except [print_report, write_list]
 
-  // Only the command's inputs are read.
+  // Only the command's inputs are read, and those are the files that are protected.
   claim before read_bytes(file) { command.inputs().has(file) }
+  claim before print_report(_, protected) { protected == command.inputs() }
+  claim before write_list(_, _, protected) { protected == command.inputs() }
 
-  match command {
-    :check(list) => print_report(report.summary(read_list(list)), [list])
-    :locate(list, meters, options) => locate(list, options.from, meters)
-    :search(list, readings) => find_faults(list, readings)
-    :splice(list, repair, options) => apply_repair(list, repair, options.out?.path())
-    :rename(list, old_name, new_name, options) =>
-      rename_position(list, old_name, new_name, options.out?.path())
+  inputs = command.inputs()
+  {
+    match command {
+      :check(list) => print_report(report.summary(read_list(list)), inputs)
+      :locate(list, meters, options) => print_report(locate(list, options.from, meters), inputs)
+      :search(list, readings) => print_report(find_faults(list, readings), inputs)
+      :splice(list, repair, options) => apply_repair(list, repair, options.out?.path(), inputs)
+      :rename(list, old_name, new_name, options) =>
+        rename_position(list, old_name, new_name, options.out?.path(), inputs)
+    }
+  } catch io.Error(e) {
+    // It came from the output, since `read_bytes` has dealt with those of the inputs.
+    fail Failure.unwritten(e.unquoted())
   }
 }
 
