@@ -71,6 +71,9 @@ fn stdout_path() -> Path { "/dev/stdout" }
 
 fn stderr_path() -> Path { "/dev/stderr" }
 
+// A stream is a file after `>> FILE`. A terminal or a pipe isn't, so it may be an input too.
+fn is_file(stream: Path) -> Bool { io.stat(stream)?.kind == :file }
+
 // Standard error was found not to be a file, or to be another one, or they couldn't be compared.
 spec fn is_apart_from_stderr(input: cli.File) -> Bool {
   (any io.stat(path) returned stat { path == stderr_path() and stat?.kind != :file })
@@ -78,24 +81,25 @@ spec fn is_apart_from_stderr(input: cli.File) -> Bool {
     or io.is_same_file(stderr_path(), input.path()) failed
 }
 
-// A terminal or a pipe isn't a file, so it may be both an input and standard error.
+// This asks of standard error what `protect_inputs` asks of the output, but it can't fail, since
+// the message might go into an input. So a stream that can't be looked up may be a file, and an
+// input that can't be is passed over. That one can't be read either, which is reported later.
 fn is_stderr_among(inputs: [cli.File]) -> Bool {
   claim result or every input in inputs { is_apart_from_stderr(input) }
 
+  may_be_file = is_file(stderr_path()) catch _ { true }
+  if not may_be_file { return false }
+
   for input in inputs {
-    // An input that can't be looked up can't be read either, which is reported later.
-    is_same = io.is_same_file(stderr_path(), input.path()) catch _ { continue }
-    if is_same {
-      stat = io.stat(stderr_path()) catch _ { return true }
-      return stat?.kind == :file
-    }
+    is_same = io.is_same_file(stderr_path(), input.path()) catch _ { false }
+    if is_same { return true }
   }
 
   false
 }
 
-// With no `out`, the output is standard output, which is a file too after `>> FILE`. A terminal
-// isn't a file, so it may be both an input and the output.
+// With no `out`, the output is standard output. By now it's safe to print a message, so a lookup
+// that fails is reported, and nothing is written.
 fn protect_inputs(inputs: [cli.File], out: Path?) {
   claim if succeeds {
     if out is some(path) {
@@ -106,7 +110,7 @@ fn protect_inputs(inputs: [cli.File], out: Path?) {
     }
   }
 
-  if out is none and io.stat(stdout_path())?.kind != :file { return }
+  if out is none and not is_file(stdout_path()) { return }
 
   target = out else stdout_path()
   if inputs.any(input => io.is_same_file(target, input.path())) {
