@@ -2,14 +2,10 @@
 part proofs/list_file
 
 import ./list_cells { Cells }
-import ./list_format {
-  cable_row_of, describes, describes_cable, describes_segment, ends_in_longitude, is_written,
-  row_of,
-}
+import ./list_format { describes, ends_in_longitude, is_written }
 import ./list_order
 import ./list_segments
-import ./list_writer
-import ./records { Record, cell_at, kind_of, meters_in }
+import ./records { Record, kind_of, meters_in }
 import ./route { Route, cable_in }
 
 pub fn read(bytes: [u8]) -> Route {
@@ -25,14 +21,6 @@ pub fn read(bytes: [u8]) -> Route {
   }
 
   from_records(rows)
-}
-
-// Whatever list is written passes `check`, and reads back as the same list. This isn't a lemma,
-// because a lemma would have to show that reading can't run out of memory.
-pub fn reads_back(list: Route) -> Bool {
-  claim succeeds and result
-
-  read(list_writer.write(list)) == list
 }
 
 // Each stage fails with all the mistakes that it finds, and then the later ones don't run.

@@ -1,4 +1,6 @@
 // Combines what test readings allow into stretches for the ship to search, and says what's in them.
+part proofs/search
+
 import ./reading { Stretch }
 import ./route { Route, Shore, cable_in }
 
@@ -82,23 +84,6 @@ pub fn faults(sightings: [Sighting]) -> List<Stretch> {
     (some(only), none) | (none, some(only)) => [only]
     (none, none) => []
   }
-}
-
-// Each of the sightings is among the others, on any line.
-spec fn are_among(sightings: [Sighting], others: [Sighting]) -> Bool {
-  every seen in sightings {
-    any other in others {
-      other.toward == seen.toward and other.stretch == seen.stretch
-    }
-  }
-}
-
-// Moving a reading to another line, or repeating it, changes neither the stretches nor whether
-// there are any.
-pub fn ignores_order(sightings: [Sighting], others: [Sighting]) -> Bool {
-  claim if are_among(sightings, others) and are_among(others, sightings) { result }
-
-  (faults(sightings) catch _ { [] }) == (faults(others) catch _ { [] })
 }
 
 // Returns the stretch that all the sightings toward this shore allow, or none if there are none.

@@ -1,5 +1,5 @@
 // Cuts a stretch out of a cable, and puts a repair's joints and new cable in its place.
-part proofs/splice, proofs/faults
+part proofs/splice, proofs/splice_then_locate
 
 import unicode
 import ./earth
@@ -280,21 +280,6 @@ pub fn apply(list: Route, repair: Repair) -> Spliced {
   }
 
   spliced
-}
-
-// A repair is never applied twice, however many others are applied in between.
-pub fn is_applied_once(list: Route, repair: Repair, later: [Repair]) -> Bool {
-  claim succeeds and result
-
-  var revised = apply(list, repair).revised catch _ { return true }
-  for other in later {
-    invariant knows_name(revised, repair.laid.positions[0])
-
-    revised = apply(revised, other).revised catch _ { continue }
-  }
-
-  _ = apply(revised, repair) catch _ { return true }
-  false
 }
 
 fn removed_name(list: Route, laid: Route) -> Text? {

@@ -1,6 +1,17 @@
 part of list_file
 
-// Lemmas for the claim that a written list reads back.
+// The proof that a written list reads back. Nothing here is ever run.
+import ../list_format { cable_row_of, describes_cable, describes_segment, row_of }
+import ../list_writer
+import ../records { cell_at }
+
+// Whatever list is written passes `check`, and reads back as the same list. This isn't a lemma,
+// because a lemma would have to show that reading can't run out of memory.
+fn reads_back(list: Route) -> Bool {
+  claim succeeds and result
+
+  read(list_writer.write(list)) == list
+}
 
 proof fn written_rows_describe(bytes: [u8], rows: [Record], list: Route) {
   require is_written(bytes, list) and rows.size == records.table_in(bytes).size

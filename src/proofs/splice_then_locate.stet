@@ -1,6 +1,7 @@
 part of splice
 
-// Where a fault is placed once the cable has been repaired.
+// Where a fault is placed once the cable has been repaired. This is part of splice, since it builds
+// on the terms of that module's claims.
 import ../fault { locate }
 import ../route { Spot, cable_to, is_on }
 
