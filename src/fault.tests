@@ -1,5 +1,5 @@
 import ./list_file
-import ./samples { Stretch, list_of }
+import ./samples { SampleSegment, list_of }
 
 // The second segment has twice as much cable as route.
 const slack_list = """
@@ -33,21 +33,21 @@ test "a distance off the cable has no position" {
 }
 
 test "matches a walk along the cable, a meter at a time" (
-  first: Stretch,
-  rest: List<Stretch>,
+  first: SampleSegment,
+  rest: List<SampleSegment>,
   pick: u16,
 ) {
-  stretches = [first] + rest
-  list = list_of(stretches)
+  segments = [first] + rest
+  list = list_of(segments)
 
   // This is how far east each meter mark lies, in thousandths of a degree.
   var marks: List<F64> = [0.0], steps = 0
-  for stretch in stretches {
-    for meter in 1..=stretch.cable() {
-      marks.push(F64(steps) + F64(stretch.steps * meter) / F64(stretch.cable()))
+  for segment in segments {
+    for meter in 1..=segment.cable() {
+      marks.push(F64(steps) + F64(segment.steps * meter) / F64(segment.cable()))
     }
 
-    steps += stretch.steps
+    steps += segment.steps
   }
 
   distance = Int(pick) % marks.size

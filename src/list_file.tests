@@ -3,21 +3,13 @@ import ./list_writer { write }
 import ./names
 import ./records { Invalid }
 import ./route { Notes, Segment }
-import ./samples { Stretch, list_of }
+import ./samples { SampleSegment, file_of, list_of, problems_in }
 
 // These two are 1,113 m apart.
 const west = "position,A,0,-66"
 const east = "position,B,0,-65.99"
 
-fn file_of(lines: [Str]) -> Text { lines.map(line => "{line}\n").join("") }
-
-fn problems_in(lines: [Str]) -> List<Text> {
-  _ = read(file_of(lines)) catch e {
-    return e.problems.map(problem => "{problem.line else 0}: {problem.message}")
-  }
-
-  []
-}
+fn list_problems(lines: [Str]) -> List<Text> { problems_in(file_of(lines), text => read(text)) }
 
 test "route distance and cable length are kept apart" {
   list = read("{west}\nsegment,1113,1150,DA\n{east}\nsegment,1100,1200\nposition,C,0.01,-65.99\n")
@@ -35,21 +27,21 @@ test "a spreadsheet's export is read" {
 
 test "records must alternate, from one position to another" {
   segment = "segment,1113,1150"
-  expect problems_in([]) == ["0: expected at least two positions and a segment"]
-  expect problems_in([west]) == ["0: expected at least two positions and a segment"]
-  expect problems_in([west, "", east]) == ["3: a segment is missing before this position"]
-  expect problems_in([west, segment, segment, east])
+  expect list_problems([]) == ["0: expected at least two positions and a segment"]
+  expect list_problems([west]) == ["0: expected at least two positions and a segment"]
+  expect list_problems([west, "", east]) == ["3: a segment is missing before this position"]
+  expect list_problems([west, segment, segment, east])
     == ["3: a position is missing before this segment"]
-  expect problems_in([segment, west, segment]) == [
+  expect list_problems([segment, west, segment]) == [
     "1: a position is missing before this segment",
     "3: a position is missing after this segment",
   ]
-  expect problems_in([west, "segmnet,1,1", east])
+  expect list_problems([west, "segmnet,1,1", east])
     == [`2: expected "position" or "segment", not "segmnet"`]
 }
 
 test "every record that can't be read is reported" {
-  expect problems_in([
+  expect list_problems([
     "position,A,91,0",
     "segment,1.5,2",
     "position,B,0,66W",
@@ -74,7 +66,7 @@ test "every record that can't be read is reported" {
 }
 
 test "a file must be CSV text" {
-  expect problems_in([west, "segment,\"1"]) == ["2: a quote isn't closed"]
+  expect list_problems([west, "segment,\"1"]) == ["2: a quote isn't closed"]
   expect read([0xff]) fails Invalid { .. }
 }
 
@@ -92,32 +84,32 @@ test "any other file may lack its last line ending" {
 
 test "a name that's only invisible spaces is no name" {
   name = each("\u{a0}", "\u{200b}", " \u{3000} \u{feff}")
-  expect problems_in([west, "segment,1113,1150", "position,{name},0,-65.99"])
+  expect list_problems([west, "segment,1113,1150", "position,{name},0,-65.99"])
     == ["3: a position needs a name, with no control characters"]
 }
 
 test "a name is used once, in any case" {
-  expect problems_in([west, "segment,1113,1150", "position,a,0,-65.99"])
+  expect list_problems([west, "segment,1113,1150", "position,a,0,-65.99"])
     == ["3: the name a is already used on line 1"]
 }
 
 test "a segment has at least as much cable as route" {
-  expect problems_in([west, "segment,1113,1113", east]).is_empty()
-  expect problems_in([west, "segment,1113,1112", east])
+  expect list_problems([west, "segment,1113,1113", east]).is_empty()
+  expect list_problems([west, "segment,1113,1112", east])
     == ["2: the cable length, 1112 m, is less than the route distance, 1113 m"]
 }
 
 test "a route distance is within 1% plus 20 m of the chart's" {
-  expect problems_in([west, "segment,{each(1082, 1144)},2000", east]).is_empty()
+  expect list_problems([west, "segment,{each(1082, 1144)},2000", east]).is_empty()
   wrong = each(1081, 1145)
-  expect problems_in([west, "segment,{wrong},2000", east])
+  expect list_problems([west, "segment,{wrong},2000", east])
     == ["2: the route distance is {wrong} m, but A and B are 1113 m apart"]
 }
 
 test "an empty route distance comes from the chart" {
   expect read("{west}\nsegment,,1150\n{east}\n").route_distance() == 1113
   expect read("{west}\nsegment,,1082\n{east}\n").route_distance() == 1082
-  expect problems_in([west, "segment,,1081", east])
+  expect list_problems([west, "segment,,1081", east])
     == ["2: the cable length is 1081 m, but A and B are 1113 m apart"]
 }
 
@@ -125,31 +117,31 @@ test "a stated length has to be exactly the segments' cable" {
   cable = "{west}\nsegment,1113,1150\n{east}\n"
   expect read("{each("length,1150", " LENGTH , 01150 ,, ")}\n{cable}") == read(cable)
   wrong = each(0, 1113, 1149, 1151, Int.max_value())
-  expect problems_in(["", "length,{wrong}", cable])
+  expect list_problems(["", "length,{wrong}", cable])
     == ["2: the length is {wrong} m, but the segments have 1150 m of cable"]
 }
 
 test "a length is one number, before any other record" {
   (length, segment) = ("length,1150", "segment,1113,1150")
   misplaced = "a length can only be a list's first record, or follow a repair's cut"
-  expect problems_in([length, length, west, segment, east]) == ["2: {misplaced}"]
-  expect problems_in([west, length, segment, east]) == ["2: {misplaced}"]
-  expect problems_in([west, segment, east, length]) == ["4: {misplaced}"]
-  expect problems_in([length, segment, east]) == ["2: a position is missing before this segment"]
-  expect problems_in(["length,0", west]) == ["0: expected at least two positions and a segment"]
-  expect problems_in([each("length,1,150", "length,1150,,m"), west, segment, east])
+  expect list_problems([length, length, west, segment, east]) == ["2: {misplaced}"]
+  expect list_problems([west, length, segment, east]) == ["2: {misplaced}"]
+  expect list_problems([west, segment, east, length]) == ["4: {misplaced}"]
+  expect list_problems([length, segment, east]) == ["2: a position is missing before this segment"]
+  expect list_problems(["length,0", west]) == ["0: expected at least two positions and a segment"]
+  expect list_problems([each("length,1,150", "length,1150,,m"), west, segment, east])
     == ["1: expected only length,METERS, with no commas in the number"]
   cell = each("", "-1", "1150.0", "9223372036854775808")
-  expect problems_in(["length,{cell}", west, segment, east])
+  expect list_problems(["length,{cell}", west, segment, east])
     == ["1: the length must be a whole number of meters, not \"{cell}\""]
 }
 
 test "a length is read with the other cells, and compared only if there's no other mistake" {
-  expect problems_in(["length,x", west, "segment,1113,y", east]) == [
+  expect list_problems(["length,x", west, "segment,1113,y", east]) == [
     `1: the length must be a whole number of meters, not "x"`,
     `3: cable length must be a whole number of meters, not "y"`,
   ]
-  expect problems_in(["length,5", west, "segment,1113,1112", east])
+  expect list_problems(["length,5", west, "segment,1113,1112", east])
     == ["3: the cable length, 1112 m, is less than the route distance, 1113 m"]
 }
 
@@ -165,16 +157,16 @@ test "removed names are kept in order, and written without spaces around them" {
 test "removed names come after any length, and before the first position" {
   (removed, segment) = ("removed,X", "segment,1113,1150")
   misplaced = "removed names go at the top of a list, after any length"
-  expect problems_in([west, removed, segment, east]) == ["2: {misplaced}"]
-  expect problems_in([west, segment, east, removed]) == ["4: {misplaced}"]
-  expect problems_in([removed, "length,1150", west, segment, east])
+  expect list_problems([west, removed, segment, east]) == ["2: {misplaced}"]
+  expect list_problems([west, segment, east, removed]) == ["4: {misplaced}"]
+  expect list_problems([removed, "length,1150", west, segment, east])
     == ["2: a length can only be a list's first record, or follow a repair's cut"]
-  expect problems_in([removed, segment, east]) == ["2: a position is missing before this segment"]
-  expect problems_in([removed, west]) == ["0: expected at least two positions and a segment"]
+  expect list_problems([removed, segment, east]) == ["2: a position is missing before this segment"]
+  expect list_problems([removed, west]) == ["0: expected at least two positions and a segment"]
 }
 
 test "a removed name follows the rules for names" {
-  expect problems_in([
+  expect list_problems([
     "length,5",
     "removed",
     "removed,\u{200b}",
@@ -371,7 +363,7 @@ test "a number after a longitude with no point looks like a decimal comma" {
   longitude = each("-66", "3420")
   number = each("12", "-64.97", "+5", "5.", "-.5", "007", "\u{a0}12", "9".repeat(400))
   remedy = "If {number} is a note, writing the longitude with a point keeps it as one"
-  expect problems_in(["position,A,0.0, {longitude} , {number} ", "segment,1113,1150", east])
+  expect list_problems(["position,A,0.0, {longitude} , {number} ", "segment,1113,1150", east])
     == ["1: {longitude},{number} looks like a decimal comma. {remedy}"]
 }
 
@@ -401,16 +393,17 @@ test "no later line of a note may begin as a record does" {
   line =
     each("position,", "Position, depth unconfirmed", " \tSEGMENT ,x", "\u{a0}segment\u{a0},1,2")
   note = "\"Surveyed in 2019.{each("\n", "\r\n", "\r", "\n\nRelaid.\n")}{line}\""
-  expect problems_in(["{west},{note}", "segment,1113,1150", east]) == ["1: {records.runaway_note}"]
-  expect problems_in([west, "segment,1113,1150,DA,{note}", east]) == ["2: {records.runaway_note}"]
+  expect list_problems(["{west},{note}", "segment,1113,1150", east])
+    == ["1: {records.runaway_note}"]
+  expect list_problems([west, "segment,1113,1150,DA,{note}", east]) == ["2: {records.runaway_note}"]
 }
 
 test "a note that runs on is reported, even if it puts the other records out of order" {
-  expect problems_in(["{west},\"", "segment,1113,1150,\"", east])
+  expect list_problems(["{west},\"", "segment,1113,1150,\"", east])
     == ["1: {records.runaway_note}", "3: a segment is missing before this position"]
-  expect problems_in(["{west},\"", "segment,1113,1150", "{east},\""])
+  expect list_problems(["{west},\"", "segment,1113,1150", "{east},\""])
     == ["1: {records.runaway_note}", "0: expected at least two positions and a segment"]
-  expect problems_in([west, west, "segment,1113,1150,\"", "{east},\""]) == [
+  expect list_problems([west, west, "segment,1113,1150,\"", "{east},\""]) == [
     "2: a segment is missing before this position",
     "3: {records.runaway_note}",
     "3: a position is missing after this segment",
@@ -450,8 +443,8 @@ fn damaged(text: Str, damage: Damage, pick: u16) -> List<u8> {
 }
 
 test "a written list that's damaged is never accepted with another length" (
-  first: Stretch,
-  rest: List<Stretch>,
+  first: SampleSegment,
+  rest: List<SampleSegment>,
   damage: Damage,
   pick: u16,
 ) {

@@ -2,6 +2,7 @@
 import server/scenarios {
   CommandResult, check_all_or_nothing, check_concurrent, read_file, run_command, write_file,
 }
+import ./samples { file_of, pigtail }
 
 const cable: [u8] = embed "../examples/cable.csv"
 const repair: [u8] = embed "../examples/repair.csv"
@@ -16,7 +17,7 @@ fn with_tool(scene: fn()) {
   )
 }
 
-fn printed(lines: [Str]) -> CommandResult { CommandResult { stdout: "{lines.join("\n")}\n" } }
+fn printed(lines: [Str]) -> CommandResult { CommandResult { stdout: file_of(lines) } }
 
 fn refused(exit_code: u8, messages: [Str]) -> CommandResult {
   CommandResult { exit_code, stderr: messages.map(message => "splicer: {message}\n").join("") }
@@ -270,7 +271,7 @@ test "ditto marks don't hide a repair's cable" with scenarios {
       `segment,,1400,"`,
       "position,RJ2,18.0605,-64.9344",
     ]
-    write_file("ditto.csv", "{lines.join("\n")}\n")
+    write_file("ditto.csv", file_of(lines))
     expect run_command("splice cable.csv ditto.csv -o out")
       == refused(1, ["ditto.csv:5: a quote opens a note that runs on into the records below"])
   })
@@ -288,7 +289,7 @@ test "ditto marks for numbers don't hide a repair's cable, or a list's shore" wi
       `segment,,",spare`,
       "position,RJ2,18.0605,-64.9344,final",
     ]
-    write_file("ditto.csv", "{lines.join("\n")}\n")
+    write_file("ditto.csv", file_of(lines))
     expect run_command("splice cable.csv ditto.csv -o out")
       == refused(1, ["ditto.csv:5: a quote opens a note that runs on into the records below"])
     expect read_file("out") is none
@@ -457,7 +458,7 @@ test "a list can be read or saved while another run saves it" with scenarios {
 
 fn search_with(list: [u8], lines: [Str]) -> CommandResult {
   write_file("list.csv", list)
-  write_file("readings.csv", "{lines.join("\n")}\n")
+  write_file("readings.csv", file_of(lines))
   run_command("search list.csv readings.csv")
 }
 
@@ -511,17 +512,6 @@ test "search prints two faults in list order" with scenarios {
     ])
   })
 }
-
-const pigtail = """
-  position,West,18.0000,-65.0000
-  segment,4981,5000
-  position,BJ,18.0450,-65.0000,"beach joint
-  relaid 2019"
-  segment,0,0,pigtail
-  position,TJ,18.0450,-65.0000
-  segment,1107,1151, DA ,,buried
-  position,East,18.0550,-65.0000,,manhole
-  """
 
 test "readings can meet at a single point, which has two positions" with scenarios {
   with_tool(() => {

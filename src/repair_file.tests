@@ -1,17 +1,9 @@
 import ./earth { Place }
-import ./samples { Stretch, list_of }
+import ./samples { SampleSegment, list_of, problems_in }
 
 const joints = "position,X,0,0\nsegment,,200\nposition,Y,0,0.001\n"
 
-fn repair_from(text: Str) -> Repair { read(text, list_of([Stretch { steps: 3, slack: 3 }])) }
-
-fn problem_in(text: Str) -> Text {
-  _ = repair_from(text) catch e {
-    return "{e.problems[0].line else 0}: {e.problems[0].message}"
-  }
-
-  "none"
-}
+fn repair_from(text: Str) -> Repair { read(text, list_of([SampleSegment { steps: 3, slack: 3 }])) }
 
 test "a repair is a cut and a short list" {
   repair = repair_from("cut,P0,10,20\n{joints}")
@@ -21,41 +13,44 @@ test "a repair is a cut and a short list" {
 }
 
 test "a mistake in the cut is refused" {
-  expect problem_in("") == "0: a repair must begin with cut,SHORE,START,END"
-  expect problem_in(joints) == "1: a repair must begin with cut,SHORE,START,END"
-  expect problem_in("cut,P0,12,300,12,900\n{joints}")
-    == "1: expected only cut,SHORE,START,END, with no commas in the numbers"
-  expect problem_in("cut,X,1,2\n{joints}")
-    == `1: "X" isn't a shore of this cable, which runs from P0 to P1`
-  expect problem_in("cut,P0,-1,2\n{joints}")
-    == `1: the cut's start must be a whole number of meters, not "-1"`
-  expect problem_in("cut,P0,1\n{joints}")
-    == `1: the cut's end must be a whole number of meters, not ""`
-  expect problem_in("cut,P0,2,1\n{joints}")
-    == "1: the cut starts at 2 m, which is after its end, 1 m"
+  expect problems_in("", repair_from) == ["0: a repair must begin with cut,SHORE,START,END"]
+  expect problems_in(joints, repair_from) == ["1: a repair must begin with cut,SHORE,START,END"]
+  expect problems_in("cut,P0,12,300,12,900\n{joints}", repair_from)
+    == ["1: expected only cut,SHORE,START,END, with no commas in the numbers"]
+  expect problems_in("cut,X,1,2\n{joints}", repair_from)
+    == [`1: "X" isn't a shore of this cable, which runs from P0 to P1`]
+  expect problems_in("cut,P0,-1,2\n{joints}", repair_from)
+    == [`1: the cut's start must be a whole number of meters, not "-1"`]
+  expect problems_in("cut,P0,1\n{joints}", repair_from)
+    == [`1: the cut's end must be a whole number of meters, not ""`]
+  expect problems_in("cut,P0,2,1\n{joints}", repair_from)
+    == ["1: the cut starts at 2 m, which is after its end, 1 m"]
 }
 
 test "the joints and new cable are checked as a list is" {
-  expect problem_in("cut,P0,1,2\n") == "0: expected at least two positions and a segment"
-  expect problem_in("cut,P0,1,2\nposition,X,0,0\nsegment,111,110\nposition,Y,0,0.001\n")
-    == "3: the cable length, 110 m, is less than the route distance, 111 m"
-  expect problem_in("cut,P0,1,2\n{joints}cut,P0,3,4\n{joints}")
-    == `5: expected "position" or "segment", not "cut"`
+  expect problems_in("cut,P0,1,2\n", repair_from)
+    == ["0: expected at least two positions and a segment"]
+  expect problems_in(
+    "cut,P0,1,2\nposition,X,0,0\nsegment,111,110\nposition,Y,0,0.001\n",
+    repair_from,
+  ) == ["3: the cable length, 110 m, is less than the route distance, 111 m"]
+  expect problems_in("cut,P0,1,2\n{joints}cut,P0,3,4\n{joints}", repair_from)
+    == [`5: expected "position" or "segment", not "cut"`]
 }
 
 test "a repair's length comes straight after its cut, and is that of its new cable" {
   expect repair_from("cut,P0,10,20\nLength,200\n{joints}") == repair_from("cut,P0,10,20\n{joints}")
-  expect problem_in("cut,P0,10,20\nlength,190\n{joints}")
-    == "2: the length is 190 m, but the segments have 200 m of cable"
-  expect problem_in("length,200\ncut,P0,10,20\n{joints}")
-    == "1: a repair must begin with cut,SHORE,START,END"
-  expect problem_in("cut,P0,10,20\n{joints}length,200\n")
-    == "5: a length can only be a list's first record, or follow a repair's cut"
+  expect problems_in("cut,P0,10,20\nlength,190\n{joints}", repair_from)
+    == ["2: the length is 190 m, but the segments have 200 m of cable"]
+  expect problems_in("length,200\ncut,P0,10,20\n{joints}", repair_from)
+    == ["1: a repair must begin with cut,SHORE,START,END"]
+  expect problems_in("cut,P0,10,20\n{joints}length,200\n", repair_from)
+    == ["5: a length can only be a list's first record, or follow a repair's cut"]
 }
 
 test "a repair has no removed names" {
-  expect problem_in("cut,P0,10,20\nlength,200\nRemoved,Z\n{joints}")
-    == "3: only a list can have a removed name"
+  expect problems_in("cut,P0,10,20\nlength,200\nRemoved,Z\n{joints}", repair_from)
+    == ["3: only a list can have a removed name"]
 }
 
 // A joint is within 111 m of 18, -64.5, so the chart can't give away a longitude that lost digits.

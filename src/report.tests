@@ -1,34 +1,9 @@
 import ./list_file
-
-// There's a segment of 0 m between BJ and TJ.
-const cable = """
-  position,West,18.0000,-65.0000
-  segment,4981,5000
-  position,BJ,18.0450,-65.0000,"beach joint
-  relaid 2019"
-  segment,0,0,pigtail
-  position,TJ,18.0450,-65.0000
-  segment,1107,1151, DA ,,buried
-  position,East,18.0550,-65.0000,,manhole
-  """
+import ./samples { pigtail }
 
 fn lines_for(stretches: [(Int, Int)]) -> List<Text> {
-  text = faults(list_file.read(cable), stretches.map(((start, end)) => Stretch { start, end }))
+  text = faults(list_file.read(pigtail), stretches.map(((start, end)) => Stretch { start, end }))
   text.lines().map(line => Text(line))
-}
-
-test "a stretch is described from the first shore, with its notes" {
-  expect lines_for([(5000, 6151)]) == [
-    "fault 1 of 1: 5000 m to 6151 m of cable from West, 0 m to 1151 m from East",
-    "route distance: 4981 m to 6088 m from West",
-    "middle: 18.049996, -65.000000",
-    "start: 18.045000, -65.000000",
-    "position: BJ at 18.045000, -65.000000 (beach joint relaid 2019)",
-    "position: TJ at 18.045000, -65.000000",
-    "cable: 1151 m (DA, buried)",
-    "position: East at 18.055000, -65.000000 (manhole)",
-    "end: 18.055000, -65.000000",
-  ]
 }
 
 // A meter of the first segment is 0.000009 degrees.

@@ -1,4 +1,4 @@
-import ./samples { list_of }
+import ./samples { SampleSegment, list_of }
 
 // Each sighting is a shore, a start and an end, and they're on lines 1, 2 and so on.
 fn faults_of(seen: [(Shore, Int, Int)]) -> List<(Int, Int)> {
@@ -59,7 +59,7 @@ test "stretches that have passed each other are refused" {
 
 // P0 is at 0 m, P1 and P2 are both at 112 m, and P3 is at 336 m.
 fn pieces_of(start: Int, end: Int) -> List<Piece> {
-  list = list_of([1, 0, 2].map(steps => samples.Stretch { steps, slack: 0 }))
+  list = list_of([1, 0, 2].map(steps => SampleSegment { steps, slack: 0 }))
   pieces(list, Stretch { start, end })
 }
 

@@ -4,10 +4,10 @@ import ./fault
 import ./readings_file
 import ./report
 import ./route { Route, Shore }
-import ./samples { Few, Stretch, list_of }
+import ./samples { Few, SampleSegment, list_of }
 import ./search
 
-type Stretches = List<Stretch> where it.size <= 4
+type SampleSegments = List<SampleSegment> where it.size <= 4
 type Hundredths = Int where 0 <= it <= 1000
 type Miss = Int where -6 <= it <= 6
 
@@ -21,9 +21,9 @@ data Row { from: Int, toward: Shore, meters: Int, error: Int, excess: Int }
 // `marks` has each position's length of cable from P0.
 data Cable { list: Route, marks: List<Int>, length: Int }
 
-fn Cable.of(stretches: [Stretch]) -> Cable {
-  marks = List.filled_by(stretches.size + 1, count => stretches[..count].sum(one => one.cable()))
-  Cable { list: list_of(stretches), marks, length: marks[stretches.size] }
+fn Cable.of(segments: [SampleSegment]) -> Cable {
+  marks = List.filled_by(segments.size + 1, count => segments[..count].sum(one => one.cable()))
+  Cable { list: list_of(segments), marks, length: marks[segments.size] }
 }
 
 fn Cable.shore(self, shore: Shore) -> Int {
@@ -131,8 +131,8 @@ fn Cable.actual(self, rows: [Row]) -> Text {
 // The readings toward the first shore are of a point that's `apart` meters farther along, which
 // makes a second fault, or readings that pass each other.
 test "a search matches the model, with the readings in any order" (
-  first: Stretch,
-  rest: Stretches,
+  first: SampleSegment,
+  rest: SampleSegments,
   pick: u16,
   apart: i8,
   shot: Shot,
@@ -157,9 +157,9 @@ test "a search matches the model, with the readings in any order" (
 // Drawn readings seldom meet exactly, so this tries every way for two of them to miss.
 test "two readings match the model around each shore and position" {
   cable = Cable.of([
-    Stretch { steps: 0, slack: 1 },
-    Stretch { steps: 0, slack: 0 },
-    Stretch { steps: 0, slack: 2 },
+    SampleSegment { steps: 0, slack: 1 },
+    SampleSegment { steps: 0, slack: 0 },
+    SampleSegment { steps: 0, slack: 2 },
   ])
   (point, toward, other) = (each(0, 7, 14, 21), each(Shore.all), each(Shore.all))
   for miss in -6..=6 {

@@ -1,10 +1,12 @@
 import ./fault
 import ./list_file
 import ./list_writer
-import ./samples { Few, Stretch, list_of }
+import ./samples { Few, SampleSegment, list_of }
 
 // P0 to P3, with 357 m of cable on each 333 m of route.
-fn three_segments() -> Route { list_of(List.filled(3, Stretch { steps: 3, slack: 3 })) }
+fn three_segments() -> Route {
+  list_of(List.filled(3, SampleSegment { steps: 3, slack: 3 }))
+}
 
 // Two joints, each where the list puts its end of the cut, and `extra` meters more than is removed.
 fn repair_of(list: Route, cut: Cut, extra: Int) -> Repair {
@@ -108,8 +110,8 @@ fn unrolled(list: Route) -> List<Text> {
 }
 
 test "matches cutting the cable a meter at a time" (
-  first: Stretch,
-  rest: List<Stretch>,
+  first: SampleSegment,
+  rest: List<SampleSegment>,
   shore: Shore,
   picks: (u16, u16),
   at_positions: (Bool, Bool),
