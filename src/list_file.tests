@@ -2,12 +2,11 @@ import ./earth { Place }
 import ./list_writer { write }
 import ./names
 import ./records { Invalid }
-import ./route { Notes, Segment }
-import ./samples { SampleSegment, file_of, list_of, problems_in }
+import ./samples { file_of, problems_in }
 
 // These two are 1,113 m apart.
-const west = "position,A,0,-66"
-const east = "position,B,0,-65.99"
+pub const west = "position,A,0,-66"
+pub const east = "position,B,0,-65.99"
 
 fn list_problems(lines: [Str]) -> List<Text> { problems_in(file_of(lines), text => read(text)) }
 
@@ -414,47 +413,4 @@ test "any other note may have several lines" {
   note = "Position, as laid.\nPosition unconfirmed, as laid\nsegment\nsegments, 2, 3\n1,2,3\n"
   list = read("{west},\"{note}\"\nsegment,1113,1150,\"{note}\"\n{east}\n")
   expect list.positions[0].cells[4] == note and list.segments[0].notes == [note]
-}
-
-test "a list is written as it was read, with its coordinates' digits and its notes" {
-  text =
-    "position,\"A, west\",0.000000041,-66.00,\"a \"\"b\"\"\"\nsegment,1113,1150,DA,,x\n{east}\n"
-  expect write(read(text)) == "length,1150\n{text}"
-}
-
-// Each kind of damage is done at a drawn place in the file.
-type Damage = cut_short | changed_byte(u8) | extra_digit | lost_pair_of_lines
-
-fn damaged(text: Str, damage: Damage, pick: u16) -> List<u8> {
-  var bytes = copy text.bytes
-  at = Int(pick) % bytes.size
-  match damage {
-    :cut_short => bytes.truncate(at)
-    :changed_byte(byte) => bytes[at] = byte
-    :extra_digit => bytes.insert(at, '0')
-    :lost_pair_of_lines => {
-      lines = text.lines()
-      first = Int(pick) % (lines.size - 1)
-      return concat([lines[..first].join("\n"), "\n", file_of(lines[first + 2..])])
-    }
-  }
-
-  bytes
-}
-
-test "a written list that's damaged is never accepted with another length" (
-  first: SampleSegment,
-  rest: List<SampleSegment>,
-  damage: Damage,
-  pick: u16,
-) {
-  list = list_of([first] + rest)
-  accepted = read(damaged(write(list), damage, pick)) catch _ { return }
-  expect accepted.cable_length() == list.cable_length()
-}
-
-test "any notes survive being written" (notes: Notes) {
-  plain = read("{west}\nsegment,1113,1150\n{east}\n")
-  list = Route(plain.positions, [Segment { ..plain.segments[0], notes }], [])
-  expect read(write(list)) == list
 }

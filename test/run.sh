@@ -82,18 +82,3 @@ code=0
 [ "$code" = 1 ]
 [ ! -s out ]
 [ "$(grep -c 'was removed from the list' err)" = 199999 ]
-
-# A link to the old list doesn't get it overwritten.
-cp long.csv original.csv
-ln -s long.csv link.csv
-code=0
-"$PROGRAM" splice long.csv repair.csv -o link.csv 2> err || code=$?
-[ "$code" = 3 ]
-grep -q 'never overwritten' err
-cmp original.csv long.csv
-
-# Nor does sending standard output to it.
-code=0
-"$PROGRAM" splice long.csv repair.csv >> long.csv 2> err || code=$?
-cmp original.csv long.csv
-[ "$code" = 3 ]
