@@ -17,6 +17,8 @@ fn with_tool(scene: fn()) {
   )
 }
 
+fn write_lines(path: Str, lines: [Str]) { write_file(path, file_of(lines)) }
+
 fn printed(lines: [Str]) -> CommandResult { CommandResult { stdout: file_of(lines) } }
 
 fn refused(exit_code: u8, messages: [Str]) -> CommandResult {
@@ -57,7 +59,7 @@ test "a length and removed names aren't counted as positions" with scenarios {
 
 test "a list with no route has no percentage of slack" with scenarios {
   with_tool(() => {
-    write_file("coil.csv", "position,A,0,0\nsegment,0,50\nposition,B,0,0\n")
+    write_lines("coil.csv", ["position,A,0,0", "segment,0,50", "position,B,0,0"])
     expect run_command("check coil.csv") == printed([
       "A to B: 2 positions",
       "route distance: 0 m",
@@ -69,7 +71,7 @@ test "a list with no route has no percentage of slack" with scenarios {
 
 test "check names the file and line of each mistake" with scenarios {
   with_tool(() => {
-    write_file("bad.csv", "position,A,0,0\nposition,B,0,0\n\u{1b}[2J\n")
+    write_lines("bad.csv", ["position,A,0,0", "position,B,0,0", "\u{1b}[2J"])
     expect run_command("check bad.csv") == refused(1, [
       "bad.csv:2: a segment is missing before this position",
       `bad.csv:3: expected "position" or "segment", not "\x1b[2J"`,
@@ -225,8 +227,13 @@ const twice_revised = """
 test "newly removed names follow the old ones, in list order from either shore" with scenarios {
   with_tool(() => {
     write_file("second.csv", twice_revised)
-    joints = "position,TJ1,17.7769,-64.9266\nsegment,,21500,spare\nposition,TJ2,17.9540,-64.9205\n"
-    write_file("third.csv", "cut,St Croix,5200,26000\nlength,21500\n{joints}")
+    write_lines("third.csv", [
+      "cut,St Croix,5200,26000",
+      "length,21500",
+      "position,TJ1,17.7769,-64.9266",
+      "segment,,21500,spare",
+      "position,TJ2,17.9540,-64.9205",
+    ])
     result = run_command("splice second.csv third.csv")
     lines = result.stdout.lines()
     expect lines[..6]
@@ -261,7 +268,7 @@ test "a repair is still refused once a later one has cut all of it out" with sce
 // As CSV, all that's between the two ditto marks is one note, which would hide RB2 and 1,400 m.
 test "ditto marks don't hide a repair's cable" with scenarios {
   with_tool(() => {
-    lines = [
+    write_lines("ditto.csv", [
       "cut,St Thomas,31800,32800",
       "position,RJ1,18.0692,-64.9355",
       "segment,,1500,spare lightweight",
@@ -270,8 +277,7 @@ test "ditto marks don't hide a repair's cable" with scenarios {
       "position,RB2,18.0610,-64.9230",
       `segment,,1400,"`,
       "position,RJ2,18.0605,-64.9344",
-    ]
-    write_file("ditto.csv", file_of(lines))
+    ])
     expect run_command("splice cable.csv ditto.csv -o out")
       == refused(1, ["ditto.csv:5: a quote opens a note that runs on into the records below"])
   })
@@ -279,7 +285,7 @@ test "ditto marks don't hide a repair's cable" with scenarios {
 
 test "ditto marks for numbers don't hide a repair's cable, or a list's shore" with scenarios {
   with_tool(() => {
-    lines = [
+    write_lines("ditto.csv", [
       "cut,St Thomas,31800,32800",
       "position,RJ1,18.0692,-64.9355,initial joint",
       "segment,,2300,spare",
@@ -288,23 +294,18 @@ test "ditto marks for numbers don't hide a repair's cable, or a list's shore" wi
       `position,RB2,",-64.9160,"`,
       `segment,,",spare`,
       "position,RJ2,18.0605,-64.9344,final",
-    ]
-    write_file("ditto.csv", file_of(lines))
+    ])
     expect run_command("splice cable.csv ditto.csv -o out")
       == refused(1, ["ditto.csv:5: a quote opens a note that runs on into the records below"])
     expect read_file("out") is none
 
-    write_file(
-      "list.csv",
-      """
-        position,A,18,-65,sand
-        segment,,2200,armor
-        position,B,18,-64.98,"
-        segment,,","
-        position,C,",-64.96,beach
-
-        """,
-    )
+    write_lines("list.csv", [
+      "position,A,18,-65,sand",
+      "segment,,2200,armor",
+      `position,B,18,-64.98,"`,
+      `segment,,","`,
+      `position,C,",-64.96,beach`,
+    ])
     expect run_command("check list.csv")
       == refused(1, ["list.csv:3: a quote opens a note that runs on into the records below"])
   })
@@ -350,8 +351,12 @@ test "the example list is refused if a length is mistyped" with scenarios {
 // The joints are at one place, so the chart can't show that 2 m is too little.
 test "a comma in a cable length doesn't turn 2,300 m into 2 m" with scenarios {
   with_tool(() => {
-    joints = "position,RJ1,18.0650,-64.9350\nsegment,,2,300\nposition,RJ2,18.0650,-64.9350\n"
-    write_file("comma.csv", "cut,St Thomas,32280,32280\n{joints}")
+    write_lines("comma.csv", [
+      "cut,St Thomas,32280,32280",
+      "position,RJ1,18.0650,-64.9350",
+      "segment,,2,300",
+      "position,RJ2,18.0650,-64.9350",
+    ])
     expect run_command("splice cable.csv comma.csv -o out") == refused(1, [
       "comma.csv:3: 2,300 looks like a comma in a number. If 300 is a note, filling in ROUTE keeps it as one",
     ])
@@ -363,7 +368,9 @@ test "decimal commas don't move a list or a repair" with scenarios {
   with_tool(() => {
     remedy = "is a note, writing the longitude with a point keeps it as one"
     africa = "34,-64 looks like a decimal comma. If -64 {remedy}"
-    write_file("list.csv", "position,A,18,34,-64,97\nsegment,,120000\nposition,B,17,34,-64,89\n")
+    write_lines("list.csv", [
+      "position,A,18,34,-64,97", "segment,,120000", "position,B,17,34,-64,89",
+    ])
     expect run_command("check list.csv")
       == refused(1, ["list.csv:1: {africa}", "list.csv:3: {africa}"])
 
@@ -410,8 +417,12 @@ test "numbers and prose can still be notes, and a file can still end in one" wit
 
 test "a repair that adds no cable is applied with a warning" with scenarios {
   with_tool(() => {
-    joints = "position,X,17.9590,-64.9212\nsegment,,2100\nposition,Y,17.9410,-64.9205\n"
-    write_file("even.csv", "cut,St Thomas,44570,46670\n{joints}")
+    write_lines("even.csv", [
+      "cut,St Thomas,44570,46670",
+      "position,X,17.9590,-64.9212",
+      "segment,,2100",
+      "position,Y,17.9410,-64.9205",
+    ])
     result = run_command("splice cable.csv even.csv")
     expect result.exit_code == 0
     expect result.stderr.lines()[2..] == [
@@ -458,7 +469,7 @@ test "a list can be read or saved while another run saves it" with scenarios {
 
 fn search_with(list: [u8], lines: [Str]) -> CommandResult {
   write_file("list.csv", list)
-  write_file("readings.csv", file_of(lines))
+  write_lines("readings.csv", lines)
   run_command("search list.csv readings.csv")
 }
 
@@ -600,7 +611,7 @@ test "search and locate know a renamed position by its new name" with scenarios 
       == CommandResult { stderr: "renamed: RJ1 to Joint 7\n" }
     expect read_file("new.csv")
       == revised.replace("RJ1", "Joint 7").replace("74710\n", "74710\nremoved,RJ1\n")
-    write_file("tests.csv", "reading,joint 7,St Croix,30,50,0%\n")
+    write_lines("tests.csv", ["reading,joint 7,St Croix,30,50,0%"])
     expect run_command("search new.csv tests.csv") == printed([
       "fault 1 of 1: 31800 m to 31880 m of cable from St Thomas, 42830 m to 42910 m from St Croix",
       "route distance: 31142 m to 31211 m from St Thomas",
@@ -628,7 +639,7 @@ test "a renamed joint isn't just called removed" with scenarios {
     write_file("list.csv", revised)
     expect run_command("rename list.csv RJ1 'Joint 7' -o new.csv").exit_code == 0
     gone = "a position named RJ1 was removed from the list, or renamed"
-    write_file("tests.csv", "reading,RJ1,St Croix,30,50,0%\n")
+    write_lines("tests.csv", ["reading,RJ1,St Croix,30,50,0%"])
     expect run_command("search new.csv tests.csv") == refused(1, ["tests.csv:1: {gone}"])
     expect run_command("splice new.csv repair.csv")
       == refused(1, ["{gone}. Has this repair been applied?"])
@@ -640,8 +651,8 @@ test "wherever an old name is given, no message says that it was removed and not
   name = each("AC1", "AC2", "J1", "AC3")
   with_tool(() => {
     expect run_command("rename cable.csv {name} X -o new.csv").exit_code == 0
-    write_file("from.csv", "reading,{name},St Croix,30,50,0%\n")
-    write_file("toward.csv", "reading,St Croix,{name},30,50,0%\n")
+    write_lines("from.csv", ["reading,{name},St Croix,30,50,0%"])
+    write_lines("toward.csv", ["reading,St Croix,{name},30,50,0%"])
     write_file("shore.csv", repair.utf8_lossy().replace("St Thomas", name))
     write_file("joint.csv", repair.utf8_lossy().replace("RB1", name))
     for command in [
