@@ -1,4 +1,5 @@
-// These tests run the real main on a simulated machine.
+// Runs the real main on a simulated machine. This has the tests of how files are read and saved,
+// and the helpers and expected lists for each command's own tests, which are in commands/.
 import server/scenarios {
   CommandResult, check_all_or_nothing, check_concurrent, read_file, run_command, write_file,
 }
@@ -23,13 +24,6 @@ pub fn printed(lines: [Str]) -> CommandResult { CommandResult { stdout: file_of(
 
 pub fn refused(exit_code: u8, messages: [Str]) -> CommandResult {
   CommandResult { exit_code, stderr: messages.map(message => "splicer: {message}\n").join("") }
-}
-
-test "a missing file or command exits with 2" with scenarios {
-  with_tool(() => {
-    expect run_command("check nothing") == refused(2, ["nothing: no such file or folder"])
-    expect run_command("").exit_code == 2
-  })
 }
 
 // The cut leaves 31800 - 18940 m after AC2, and 45620 - 32800 m before J1. The stubs' route
@@ -64,43 +58,7 @@ pub const changes = """
 
   """
 
-test "splice prints or saves the revised list, and says what changed" with scenarios {
-  with_tool(() => {
-    expect run_command("splice cable.csv repair.csv")
-      == CommandResult { stdout: revised, stderr: changes }
-    expect run_command("splice cable.csv repair.csv -o new.csv")
-      == CommandResult { stderr: changes }
-    expect read_file("new.csv") == revised
-  })
-}
-
-test "a refused repair writes nothing" with scenarios {
-  with_tool(() => {
-    write_file("new.csv", revised)
-    expect run_command("splice new.csv repair.csv -o out")
-      == refused(1, ["the list already has a position named RJ1. Has this repair been applied?"])
-
-    text = repair.utf8_lossy()
-    write_file("far.csv", text.replace("32800", "9223372036854775807"))
-    expect run_command("splice cable.csv far.csv -o out")
-      == refused(1, ["9223372036854775807 m is off the cable, which is 71110 m long"])
-    write_file("short.csv", text.replace("31800", "30800"))
-    expect run_command("splice cable.csv short.csv -o out")
-      == refused(1, ["RJ1 is 12359 m from AC2, but the cut leaves 11860 m of cable between them"])
-    expect run_command("splice cable.csv cable.csv -o out")
-      == refused(1, ["cable.csv:1: a repair must begin with cut,SHORE,START,END"])
-    expect read_file("out") is none
-  })
-}
-
-const later_repair = """
-  cut,St Thomas,31500,36700
-  position,SJ1,18.0718,-64.9360
-  segment,,6000
-  position,SJ2,18.0580,-64.9340
-
-  """
-
+// The revised list, once a later repair has cut out all of the first one.
 pub const twice_revised = """
   length,75510
   removed,RJ1
@@ -124,62 +82,10 @@ pub const twice_revised = """
 
   """
 
-test "newly removed names follow the old ones, in list order from either shore" with scenarios {
+test "a missing file or command exits with 2" with scenarios {
   with_tool(() => {
-    write_file("second.csv", twice_revised)
-    write_lines("third.csv", [
-      "cut,St Croix,5200,26000",
-      "length,21500",
-      "position,TJ1,17.7769,-64.9266",
-      "segment,,21500,spare",
-      "position,TJ2,17.9540,-64.9205",
-    ])
-    result = run_command("splice second.csv third.csv")
-    lines = result.stdout.lines()
-    expect lines[..6]
-      == ["length,76210", "removed,RJ1", "removed,RB1", "removed,RJ2", "removed,J1", "removed,AC3"]
-    expect lines[6..14] == twice_revised.lines()[4..12]
-    expect lines[14..] == [
-      "position,SJ2,18.0580,-64.9340",
-      "segment,11599,12010,lightweight",
-      "position,TJ2,17.9540,-64.9205",
-      "segment,19612,21500,spare",
-      "position,TJ1,17.7769,-64.9266",
-      "segment,5092,5200,double armor",
-      "position,St Croix,17.7450,-64.8920,beach manhole",
-    ]
-    expect result.stderr.lines()[2] == "positions removed: J1, AC3"
-  })
-}
-
-test "a repair is still refused once a later one has cut all of it out" with scenarios {
-  with_tool(() => {
-    write_file("first.csv", revised)
-    write_file("later.csv", later_repair)
-    expect run_command("splice first.csv later.csv -o second.csv").exit_code == 0
-    expect read_file("second.csv") == twice_revised
-    expect run_command("splice second.csv repair.csv -o out") == refused(1, [
-      "a position named RJ1 was removed from the list, or renamed. Has this repair been applied?",
-    ])
-    expect read_file("out") is none
-  })
-}
-
-test "a repair that adds no cable is applied with a warning" with scenarios {
-  with_tool(() => {
-    write_lines("even.csv", [
-      "cut,St Thomas,44570,46670",
-      "position,X,17.9590,-64.9212",
-      "segment,,2100",
-      "position,Y,17.9410,-64.9205",
-    ])
-    result = run_command("splice cable.csv even.csv")
-    expect result.exit_code == 0
-    expect result.stderr.lines()[2..] == [
-      "positions removed: J1",
-      "positions inserted: X, Y",
-      "warning: this repair adds no cable, so check its lengths",
-    ]
+    expect run_command("check nothing") == refused(2, ["nothing: no such file or folder"])
+    expect run_command("").exit_code == 2
   })
 }
 
