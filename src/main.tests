@@ -85,6 +85,8 @@ pub const twice_revised = """
 test "a missing file or command exits with 2" with scenarios {
   with_tool(() => {
     expect run_command("check nothing") == refused(2, ["nothing: no such file or folder"])
+    expect run_command("splice cable.csv lost.csv")
+      == refused(2, ["lost.csv: no such file or folder"])
     expect run_command("").exit_code == 2
   })
 }

@@ -15,6 +15,16 @@ pub fn problems_in<T>(text: Str, reader: fn(Str) -> T fails Invalid) -> List<Tex
   []
 }
 
+// The second segment has twice as much cable as route.
+pub const slack_in_east = """
+  position,West,0.0,0.00,beach
+  segment,1113,1120,armor
+  position,Mid,0.0,0.01,factory joint
+  segment,1113,2226,lightweight
+  position,East,0.0,0.02,beach
+
+  """
+
 // There's a segment of 0 m between BJ and TJ.
 pub const pigtail = """
   position,West,18.0000,-65.0000

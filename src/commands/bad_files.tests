@@ -1,6 +1,7 @@
 // Runs the commands on lists and repairs that are damaged or mistyped, or that only look so.
 import server/scenarios { CommandResult, read_file, run_command, write_file }
 import ../main { cable, printed, refused, repair, with_tool, write_lines }
+import ../samples { slack_in_east }
 
 test "check names the file and line of each mistake" with scenarios {
   with_tool(() => {
@@ -12,6 +13,16 @@ test "check names the file and line of each mistake" with scenarios {
     write_file("empty.csv", "")
     expect run_command("check empty.csv")
       == refused(1, ["empty.csv: expected at least two positions and a segment"])
+  })
+}
+
+test "a mistake in the length doesn't hide a repeated name" with scenarios {
+  with_tool(() => {
+    write_file("list.csv", "length,x\nremoved,mid\n{slack_in_east}")
+    expect run_command("check list.csv") == refused(1, [
+      `list.csv:1: the length must be a whole number of meters, not "x"`,
+      "list.csv:5: the name Mid is already used on line 2",
+    ])
   })
 }
 

@@ -43,5 +43,12 @@ test "a list with no route has no percentage of slack" with scenarios {
       "cable length: 50 m",
       "slack: 50 m",
     ])
+    write_lines("tank.csv", ["position,Tank,18.3,-64.9", "segment,,50", "position,Quay,18.3,-64.9"])
+    expect run_command("check tank.csv") == printed([
+      "Tank to Quay: 2 positions",
+      "route distance: 0 m",
+      "cable length: 50 m",
+      "slack: 50 m",
+    ])
   })
 }

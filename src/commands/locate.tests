@@ -1,6 +1,7 @@
 // Runs `locate`.
 import server/scenarios { run_command, write_file }
 import ../main { printed, refused, revised, with_tool }
+import ../samples { slack_in_east }
 
 // The fault is halfway along the cable from AC2 to J1.
 test "locate gives the same position from either shore" with scenarios {
@@ -42,5 +43,22 @@ test "a fault beyond a repair is still at the same place, measured from its own 
       expect run_command("locate new.csv {fault}").stdout.lines()[0]
         == run_command("locate cable.csv {fault}").stdout.lines()[0]
     }
+  })
+}
+
+test "a fault at a position is at the end of the earlier segment, from either shore"
+    with scenarios {
+  with_tool(() => {
+    write_file("list.csv", slack_in_east)
+    expect run_command("locate list.csv 2226 --from East") == printed([
+      "estimated position: 0.000000, 0.010000",
+      "between: West (1120 m of cable away) and Mid (0 m)",
+      "cable length: 2226 m from East, 1120 m from West",
+      "route distance: 1113 m from East",
+    ])
+    expect run_command("locate list.csv 1120 --from West").stdout.lines()[1]
+      == "between: West (1120 m of cable away) and Mid (0 m)"
+    expect run_command("locate list.csv 3347 --from West")
+      == refused(1, ["3347 m is off the cable, which is 3346 m long"])
   })
 }

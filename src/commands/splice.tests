@@ -1,6 +1,7 @@
 // Runs `splice`.
 import server/scenarios { CommandResult, read_file, run_command, write_file }
-import ../main { changes, refused, repair, revised, twice_revised, with_tool, write_lines }
+import ../main { changes, printed, refused, repair, revised, twice_revised, with_tool, write_lines }
+import ../samples { slack_in_east }
 
 test "splice prints or saves the revised list, and says what changed" with scenarios {
   with_tool(() => {
@@ -95,5 +96,59 @@ test "a repair is still refused once a later one has cut all of it out" with sce
       "a position named RJ1 was removed from the list, or renamed. Has this repair been applied?",
     ])
     expect read_file("out") is none
+  })
+}
+
+test "a cut from a shore to a position keeps the shore, and removes the position" with scenarios {
+  with_tool(() => {
+    write_file("list.csv", slack_in_east)
+    write_lines("repair.csv", [
+      "cut,East,0,2226", "position,RJ1,0.0,0.02", "segment,,1200,spare", "position,RJ2,0.0,0.01",
+    ])
+    result = run_command("splice list.csv repair.csv")
+    expect CommandResult { ..result, stderr: "" } == printed([
+      "length,2320",
+      "removed,Mid",
+      "position,West,0.0,0.00,beach",
+      "segment,1113,1120,armor",
+      "position,RJ2,0.0,0.01",
+      "segment,1113,1200,spare",
+      "position,RJ1,0.0,0.02",
+      "segment,0,0,lightweight",
+      "position,East,0.0,0.02,beach",
+    ])
+    expect result.stderr.contains("warning: this repair adds no cable")
+  })
+}
+
+// RJ1 is 512 m from West, which is within 1% plus 20 m of the 500 m of cable that's left.
+test "old cable that nearly reaches a joint is taken to lie straight" with scenarios {
+  with_tool(() => {
+    write_file("list.csv", slack_in_east)
+    write_lines("repair.csv", [
+      "cut,West,500,600", "position,RJ1,0.0,0.0046", "segment,,300,spare",
+      "position,RJ2,0.0,0.0056",
+    ])
+    result = run_command("splice list.csv repair.csv")
+    expect CommandResult { ..result, stderr: "" } == printed([
+      "length,3546",
+      "position,West,0.0,0.00,beach",
+      "segment,500,500,armor",
+      "position,RJ1,0.0,0.0046",
+      "segment,111,300,spare",
+      "position,RJ2,0.0,0.0056",
+      "segment,490,520,armor",
+      "position,Mid,0.0,0.01,factory joint",
+      "segment,1113,2226,lightweight",
+      "position,East,0.0,0.02,beach",
+    ])
+    expect result.stderr.contains("3346 m - 100 m removed + 300 m inserted = 3546 m")
+
+    write_lines("far.csv", [
+      "cut,West,500,600", "position,RJ1,0.0,0.0048", "segment,,300,spare",
+      "position,RJ2,0.0,0.0056",
+    ])
+    expect run_command("splice list.csv far.csv")
+      == refused(1, ["RJ1 is 534 m from West, but the cut leaves 500 m of cable between them"])
   })
 }
