@@ -71,7 +71,7 @@ fn Lookup.of(list: Route) -> Lookup {
     origins[list.positions[index + 1].key()] = length
   }
 
-  Lookup { length, origins, removed: list.removed_keys() }
+  Lookup { length, origins, removed: Set.of(list.removed_keys()) }
 }
 
 // `list` is the cable that was tested.

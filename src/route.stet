@@ -123,13 +123,14 @@ pub fn charted_segment(from: Place, to: Place, cable: CableMeters, notes: Notes)
   if agrees_with_chart(route, charted) { Segment { route, cable, notes } } else { none }
 }
 
-// A name is a removed one if this has its key.
-pub fn Route.removed_keys(self) -> Set<Key> {
+// A name is a removed one if this has its key. It's a list, since a Set only pays for itself where
+// there are many names to look up.
+pub fn Route.removed_keys(self) -> List<Key> {
   claim every key: Key {
     result.has(key) == any name in @removed { key_of(name) == key }
   }
 
-  Set.of(@removed.map(name => key_of(name)))
+  @removed.map(name => key_of(name))
 }
 
 pub type Shore = first | last

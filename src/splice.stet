@@ -285,7 +285,7 @@ pub fn apply(list: Route, repair: Repair) -> Spliced {
 fn removed_name(list: Route, laid: Route) -> Text? {
   claim (result is none) == route.are_unused(list.removed, laid.positions)
 
-  removed = list.removed_keys()
+  removed = Set.of(list.removed_keys())
   laid.positions.first_where(position => removed.has(position.key()))?.name
 }
 
