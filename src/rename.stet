@@ -107,6 +107,6 @@ fn with_name(list: Route, index: Size, name: Name) -> Route {
   // These are why the revised list passes `check`.
   prove route.has_unique_names(positions)
   prove route.are_distinct(removed)
-  prove route.are_unused(removed, positions)
+  prove route.are_unused(removed, positions)  // No position has a removed name.
   Route(positions, copy list.segments, removed)
 }

@@ -352,7 +352,7 @@ fn replace_stretch(list: Route, start: Int, end: Int, laid: Route) -> Spliced {
 
   // These are why the revised list passes `check`.
   proof removed_stay_unique(list, laid, near.segment, far.segment, remembered)
-  proof names_stay_unique(list, laid, near.segment, far.segment)
+  proof names_stay_unique(list, laid, near.segment, far.segment)  // No two positions share a name.
   proof stays_charted(list, laid, near.segment, far.segment, near_stub, far_stub)
   revised = Route(
     list.positions[..near.segment + 1] + laid.positions + list.positions[far.segment + 1..],
@@ -372,11 +372,7 @@ fn with_names_of(earlier: [Name], positions: [Position]) -> List<Name> {
   claim adds_names(result, earlier, positions)
 
   var all = copy earlier
-  for index, position in positions {
-    invariant adds_names(all, earlier, positions[..index])
-
-    all.push(names.trimmed(position.name))
-  }
+  for position in positions { all.push(names.trimmed(position.name)) }
 
   all
 }

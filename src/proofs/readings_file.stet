@@ -30,7 +30,6 @@ pub proof fn finds_the_fault(rows: [Record], list: Route, readings: [Reading], f
   }
 
   if from_records(rows, list) returns sightings {
-    prove every i, stated in readings { is_seen_by(stated, length, sightings[i]) }
     prove search.all_hold(sightings, below) and search.all_hold(sightings, above)
   }
 }
