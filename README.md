@@ -1,32 +1,81 @@
 # splicer
 
-Checks an undersea cable's route position list, locates faults on it, applies repairs to it, and renames its positions. It keeps *route distance*, over the chart, apart from *cable length*, which includes slack. All lengths are in whole meters.
+The splicer is a command that keeps an undersea cable's records right when the cable is repaired. Those records are a *route position list*, which gives positions on the seabed and the segments of cable between them. The splicer checks a list, works out where a fault is, and writes the revised list once a ship has cut out the damage and laid new cable. It can also rename a position.
 
-Build it with `stet build`, which writes tmp/main, and then try it:
+- A *shore* is one of the cable's two ends, where it lands. The shores are the list's first and last positions, and distances are measured from them.
+- A *joint* is a place where two pieces of cable are joined. A repair has one at each end of its new cable.
+- *Slack* is the extra cable that's laid so that it can follow the seabed. It makes the *cable length* greater than the *route distance*, which is measured over the chart, and a repair usually adds more. A test from the shore measures along the cable, so a fault is always located by cable length.
 
-    tmp/main check examples/cable.csv
-    tmp/main locate examples/cable.csv 32280 --from "St Thomas"
-    tmp/main search examples/cable.csv examples/readings.csv
-    tmp/main splice examples/cable.csv examples/repair.csv -o tmp/revised.csv
-    tmp/main rename tmp/revised.csv RJ1 "Joint 7" -o tmp/renamed.csv
+All lengths are in whole meters.
 
-- `check` prints the list's totals, or its mistakes with their line numbers. The other commands check the list too.
-- `locate` estimates where a fault is, from the length of cable between it and either shore.
-- `search` turns test readings, with their errors, into a stretch of cable to search.
-- `splice` saves the revised list, or prints it if there's no `-o`. It says what changed on standard error:
+## From a fault to its repair
 
-      cable length: 71110 m - 1000 m removed + 4600 m inserted = 74710 m
-      route distance: was 68872 m, now 71854 m
-      positions removed: none
-      positions inserted: RJ1, RB1, RJ2
+Build the program with `stet build`, which writes tmp/main. Then run these commands from the top of the project.
 
-- `rename` gives a position a new name, and saves or prints the revised list in the same way. It says `renamed: RJ1 to Joint 7` on standard error.
+First, check the list. This prints its totals, or else its mistakes with their line numbers. The other commands check the list too.
 
-It exits with 1 if a list, a repair, the readings, a name, a shore or a distance is refused, with 2 for a wrong command line or a file that can't be read, and with 3 if the revised list couldn't be written, or the output would go into one of the inputs. If standard error is one of the input files, as after `2>> LIST`, it exits with 3, and prints and saves nothing. A terminal or a pipe isn't such a file, and a wrong command line is still reported there.
+    $ tmp/main check examples/cable.csv
+    St Thomas to St Croix: 6 positions
+    route distance: 68872 m
+    cable length: 71110 m
+    slack: 2238 m (3.25%)
 
-## A list
+Suppose that a test finds a fault 32,280 m along the cable from St Thomas. `locate` estimates where that is.
 
-A list is a CSV file of alternating records. Its first and last positions are the shores.
+    $ tmp/main locate examples/cable.csv 32280 --from "St Thomas"
+    estimated position: 18.065001, -64.934990
+    between: AC2 (13340 m of cable away) and J1 (13340 m)
+    cable length: 32280 m from St Thomas, 38830 m from St Croix
+    route distance: 31610 m from St Thomas
+
+Real readings have errors, and may come from both shores. `search` turns a file of them into a stretch of cable for the ship to search.
+
+    $ tmp/main search examples/cable.csv examples/readings.csv
+    fault 1 of 1: 32180 m to 32380 m of cable from St Thomas, 38730 m to 38930 m from St Croix
+    route distance: 31514 m to 31706 m from St Thomas
+    middle: 18.065001, -64.934990
+    start: 18.065863, -64.935103
+    cable: 200 m (lightweight)
+    end: 18.064139, -64.934878
+
+The ship cuts out 1,000 m around the fault, and lays 4,600 m of new cable between two joints, RJ1 and RJ2. That's recorded in examples/repair.csv. `splice` applies it, and says on standard error what changed. It saves the revised list, or prints it if there's no `-o`, and leaves the old one as it was.
+
+    $ tmp/main splice examples/cable.csv examples/repair.csv -o tmp/revised.csv
+    cable length: 71110 m - 1000 m removed + 4600 m inserted = 74710 m
+    route distance: was 68872 m, now 71854 m
+    positions removed: none
+    positions inserted: RJ1, RB1, RJ2
+
+The revised list is the one to use from now on.
+
+    $ tmp/main check tmp/revised.csv
+    St Thomas to St Croix: 9 positions
+    route distance: 71854 m
+    cable length: 74710 m
+    slack: 2856 m (3.97%)
+
+## What's proved, and what's only tested
+
+`stet prove` shows that these hold for every input, in any run that finishes. It doesn't rule out a panic or running out of memory.
+
+- **Repairs.** A repair is accepted exactly when its cut is on the cable, its names are new and the old cable reaches its joints. It goes in whole, where the cut says, and the new cable length is the old one, minus what was removed, plus what was inserted. Positions outside the cut don't move. The same repair is refused from then on, whatever is repaired or renamed later.
+- **Faults.** A fault is located in the segment, and at the point, that's exactly its length of cable from the shore. Both shores give the same estimate.
+- **Readings.** If there's one fault and every reading is within its error, one stretch is found. It holds the fault, and no point that a reading rules out. The order of the readings doesn't change the stretches.
+- **Renaming.** A rename changes one position's name, and moves nothing.
+- **Lists.** A list's records are accepted exactly when they follow the format, and are read as just what they say. Every revised list states its true length, passes `check` and reads back the same. After a rename, the rule about notes of several lines is checked again on every call.
+- **Inputs.** Nothing is saved but the result of an accepted repair or rename. No command writes its output to a file until it has found that the file isn't an input. It tries the same comparison for standard error, and goes on if that can't be made.
+
+The proofs take some jobs as given, and those are only tested. They are working out distances and coordinates on the earth, telling which names are the same, telling what a cell means, skipping a byte-order mark and blank rows, and spotting ditto marks, commas in numbers and a file that's cut short.
+
+The printed reports, the messages and the exit codes are only tested too. So are the rules that a well-formed repair file is accepted, that the commands pass on the right files and numbers, that a link or a redirection to an input counts as that input, and that a crash never leaves a list half saved. `stet test --scripts` runs the tests, some of which compare the program with slow, plain models.
+
+## The files
+
+Lists, repairs and readings are all CSV files in UTF-8. A byte-order mark and blank rows are ignored, so a spreadsheet's export can be used as it is.
+
+### A list
+
+A list has a record for each position and each segment, in turn. Its first and last positions are the shores.
 
     length,71110
     position,St Thomas,18.3420,-64.9780,beach manhole
@@ -43,7 +92,7 @@ A list is a CSV file of alternating records. Its first and last positions are th
 - Degrees take a decimal point. A position such as `position,A,18,34,-64,97` is refused: its longitude has no point, and the next cell is a number, which is digits with an optional sign and at most one point. If that number really is a note, write the longitude with a point.
 - A list or a repair is refused if it ends in a position's longitude, with no comma or line ending after it, since it may have been cut short. If it's whole, end the line. Any other file may lack its last line ending.
 
-## A repair
+### A repair
 
 A repair is a `cut,SHORE,START,END` record, and then a short list of the joints and new cable. Its `length`, if it has one, comes straight after the cut, and is that of the new cable.
 
@@ -55,15 +104,9 @@ A repair is a `cut,SHORE,START,END` record, and then a short list of the joints 
     segment,,2300,spare lightweight
     position,RJ2,18.0605,-64.9344,final joint
 
-START and END are meters of the old cable from SHORE, and the positions are listed going away from that shore. Their names have to be new: neither in the list, nor removed from it. The first and last are the joints with the old cable, where the ship laid them down. A repair is refused if the old cable that's left can't reach them.
+START and END are meters of the old cable from SHORE, and the positions are listed going away from that shore. Their names have to be new: neither in the list, nor removed from it. The first and last are the joints with the old cable, where the ship laid them down. A repair is refused if the old cable that's left can't reach them, within 1% plus 20 m.
 
-## Renaming
-
-`rename LIST OLD NEW` renames any position, a shore included. OLD is matched without regard to case. NEW is trimmed of spaces, and then used as it's typed, with any commas and quotes. It's refused if it's blank, has a control character, or is another position's name or a removed one. Put `--` before the names if one begins with `-`.
-
-The old name is kept as a `removed` record, such as `removed,RJ1`, so that the repair which laid that joint can't go in again. No later repair or rename can use it, so to undo a rename, go back to the old list. A shore's old name isn't kept, nor is one that still matches, as after a change of case.
-
-## Readings
+### Readings
 
 A file of readings has one or more `reading,FROM,TOWARD,METERS,ERROR,EXCESS` records, in any order.
 
@@ -83,18 +126,28 @@ Readings toward the same shore see the same fault, so `search` keeps the stretch
 
 Readings that point away from each other, as from a ship at a joint between two faults, count as having passed each other. So they're refused too. Search each from a file of its own.
 
-For each fault, in list order, it prints this:
+`search` prints the faults in list order, each as in the example above. The middle is halfway by cable, rounded toward the first shore. The places and route distances are those that `locate` gives from the first shore. Between `start` and `end` there's a `position` line for each position in the stretch, ends included, and a `cable` line for each segment's part of it, if that's a meter or more. Their notes are in parentheses, to tell the ship which spare to load.
 
-    fault 1 of 1: 32180 m to 32380 m of cable from St Thomas, 38730 m to 38930 m from St Croix
-    route distance: 31514 m to 31706 m from St Thomas
-    middle: 18.065001, -64.934990
-    start: 18.065863, -64.935103
-    cable: 200 m (lightweight)
-    end: 18.064139, -64.934878
+## Renaming
 
-The middle is halfway by cable, rounded toward the first shore. The places and route distances are those that `locate` gives from the first shore. Between `start` and `end` there's a `position` line for each position in the stretch, ends included, and a `cable` line for each segment's part of it, if that's a meter or more. Their notes are in parentheses, to tell the ship which spare to load.
+`rename LIST OLD NEW` renames any position, a shore included. OLD is matched without regard to case. NEW is trimmed of spaces, and then used as it's typed, with any commas and quotes. It's refused if it's blank, has a control character, or is another position's name or a removed one. Put `--` before the names if one begins with `-`. The revised list is saved or printed as it is by `splice`, and a line such as `renamed: RJ1 to Joint 7` goes to standard error.
 
-## What can still get through
+The old name is kept as a `removed` record, such as `removed,RJ1`, so that the repair which laid that joint can't go in again. No later repair or rename can use it, so to undo a rename, go back to the old list. A shore's old name isn't kept, nor is one that still matches, as after a change of case.
+
+## Exit codes
+
+| Code | What happened |
+|-|-|
+| 0 | The command did its job. |
+| 1 | A list, a repair, the readings, a name, a shore or a distance was refused. |
+| 2 | The command line was wrong, or a file couldn't be read. |
+| 3 | The revised list couldn't be written, or the output would have gone into one of the inputs. |
+
+If standard error is one of the input files, as after `2>> LIST`, a command exits with 3, and prints and saves nothing. A terminal or a pipe isn't such a file, and a wrong command line is still reported there.
+
+## Limits
+
+The splicer has these known limits. Most are mistakes that it can't catch.
 
 - Two faults that are closer together than the readings' errors can show as one.
 - A file with no `length` can be cut short unnoticed, or have a cable length that's typed too long. Even with one, it can pass if it has lost no cable, as when only segments of 0 m are missing.
@@ -102,71 +155,9 @@ The middle is halfway by cable, rounded toward the first shore. The places and r
 - A comma after a filled ROUTE can pass, as in `segment,0,2,300`, which is 2 m of cable. So can one after three digits, as in `segment,,120,500`. A `length` catches both.
 - `> LIST` or `2> LIST` empties the list before the tool starts, and `-o` replaces any file but an input, even a newer list.
 - Repairs out of order, a mistyped cut and joints that are listed backward all pass, if the old cable reaches the joints.
+- A repair is known only by its names, so a copy of it with new names can go in again.
 - A shore's old name can be given to another position, and two names can look alike.
 - `check`, `locate` and `search` exit with 101 if they can't write their output.
 - Ditto marks can still hide a segment and a position if they stand for the words `segment` and `position` themselves, on both lines.
 - A message can still go into an input after `2>> LIST` if `-o` also names a folder, and that's /dev or has the link by which the list is named.
 - Positions that were removed before lists had `removed` records aren't remembered. So a repair that had been cut out whole by then can go in again.
-
-## What's proved, and what's tested
-
-Proved, for every list and every repair:
-- A repair is accepted if and only if its cut is on the cable, its names are neither in use nor removed, and the old cable that's left reaches its joints, within 1% plus 20 m.
-- The new cable length is the old one, minus what was removed, plus what was inserted.
-- The first joint is START meters of cable from the cut's shore. The rest of the repair follows it, whole and in order.
-- The positions in the cut are gone, and nothing but the repair is added. What's left of a cut segment has just the cable that wasn't cut out, and keeps its notes.
-- Both shores, and every position outside the cut, are unchanged, down to the cells that are written. So is each segment between such a position and its own shore.
-- The revised list has the old removed names, and then those of the positions in the cut, in list order.
-- A repair that's been applied is refused from then on, however many later repairs have cut into it, and whatever has been renamed in the list. It's known only by its names, so a copy of it with new names can go in again.
-
-Proved, for every list and every rename:
-- It's accepted if and only if a position has the old name, and the new name is valid, isn't a removed one, and isn't another position's.
-- That position gets the new name, trimmed. Its other cells, the other positions and every segment are unchanged.
-- The totals are the same, and every fault is located where it was, from either shore.
-- The new name finds that position and no other, and isn't taken for a removed one. A renamed shore is the same end of the cable as before.
-- The removed names are kept. The old name is added to them, unless it was a shore's, or it matches the new name, as after a change of case.
-
-Proved, for the files:
-- A list is read as just what its records say. They're accepted if and only if:
-  - Any `length` is first and true, any removed names come next, and then positions and segments alternate.
-  - The last one doesn't stop in a longitude, with no line ending.
-  - Every cell can be read, and no cable length or position looks as if it has a comma in a number.
-  - No quoted note has a later line that begins as a record does. After a rename, that's checked again on every call.
-  - The names are unique, removed ones included.
-  - Each segment has enough cable, and a route distance that agrees with the chart.
-- A list or a repair that states its length is accepted only if its cable adds up to exactly that.
-- A repair that's read has the shore, the cut and the new cable that its records say, and no removed names.
-- The text of every list that's written begins with its true length, passes `check`, and reads back as the same list, removed names included.
-- Nothing is saved but the result of an accepted repair or rename.
-- `splice`, `rename` and `search` make sure that the `-o` file, or else standard output, isn't one of their inputs before they write to it. For `check` and `locate`, that's only tested.
-- Once its command line is understood, no command prints or saves anything until it has compared standard error with its inputs. It goes on only if standard error isn't a file, or each input is another file or couldn't be compared with it.
-
-Proved, for every fault distance:
-- It's located if and only if it's on the cable, in the segment and at the point that's exactly that much cable from the shore.
-- It's measured from the shore that's named, and the same fault gets the same estimate from either shore.
-- After a repair, a fault inside a new segment is placed between that segment's own positions, by its cable length. One inside a segment that the cut didn't touch is placed where it was, at the same distance from the shore on its side of the cut.
-
-Proved, for every list and all readings:
-- The records are accepted if and only if there's at least one, and each is a reading that allows some of the cable. What it allows is exactly what the rule above gives.
-- If there's one fault and every reading is within its error, there's one stretch, and it holds the fault, even one that's between two whole meters. It holds no point that a reading rules out.
-- There's one stretch if and only if some point suits every reading, and it's just those points.
-- There are two if and only if the readings toward each shore agree among themselves, but the two directions fall short of each other. Each stretch is just what its own readings all allow.
-- Directions that have passed each other are refused, with the meters between them.
-- Readings are said to disagree if and only if two toward one shore have no point in common, and the two that are named are such a pair.
-- The order of the readings changes neither the stretches nor whether they're refused.
-- The positions and cable that are found in a stretch are just those that lie in it, in list order, and the cable adds up to exactly its length. Printing them, with their notes and the stretch's start, middle and end, is only tested.
-
-The proofs are about runs that finish, so they don't rule out a panic or running out of memory. They take these jobs as given, which are only tested:
-- Distances on the earth, and the coordinates of a point part way along a segment.
-- What a cell means as a name, as degrees, as an excess or as a kind of record, which lines of a note begin as a record does, which lengths and positions look as if they have a comma, and which names count as the same.
-
-Also only tested:
-- Reading a file that has a byte-order mark or blank rows, and noticing that its last record has no line ending.
-- That ditto marks for names, numbers or notes never hide a position or a segment, and that a file that's cut short never moves a position.
-- That a well-formed repair file is accepted, and that a comma in a cut's numbers is refused.
-- That a cut segment's route distance is exactly the charted one. It's proved to be within the tolerance.
-- That every mistaken reading is reported, and not just the first.
-- That the commands pass on the right files, numbers and text, the printed reports and their route distances, the messages, and the exit codes.
-- That a link to an input, or standard output or standard error that's redirected to one, counts as that input, and that a crash can't leave the revised list half saved.
-
-src/service_life.tests compares the tool with a plain model on cables that bend, through up to six repairs that are laid off the line and cut into each other, with renames between them. src/search_model.tests compares what `search` prints with a model that asks each reading about every meter of the cable.
