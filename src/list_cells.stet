@@ -110,7 +110,9 @@ pub fn read(sections: Sections) -> Cells {
 
     invariant every list: Route {
       if sections_describe(sections, list) {
-        problems.is_empty() and positions == list.positions[..(index + 1) / 2]
+        problems.is_empty()
+          and removed == list.removed
+          and positions == list.positions[..(index + 1) / 2]
       }
     }
 
@@ -132,12 +134,6 @@ pub fn read(sections: Sections) -> Cells {
 
       if index % 2 == 0 {
         position = Position.read(row)
-        prove every list: Route {
-          if sections_describe(sections, list) {
-            position == list.positions[index / 2] and removed == list.removed
-          }
-        }
-
         use_name(edit lines_by_name, position.name, row)
         positions.push(position)
       } else {
